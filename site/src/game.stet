@@ -1,0 +1,100 @@
+// One puzzle as it's played: the belts that have gone round, and how it ended.
+import ./belt { Row, belt_length, serve }
+import ./habits { Dish, Habit }
+import ./puzzle { Puzzle }
+import ./suspects { all_seatings, narrow }
+import ./verdict { telling_belt }
+
+// A wrong seating earns a belt of evidence. If that cost only one, guessing would beat cooking.
+pub const wrong_seating_cost = 2
+
+// A belt that has gone round. `refutes` is the wrong seating that it was sent to disprove, if any.
+pub data Round { plates: List<Dish>, returned: Row, refutes: List<Habit>? = none }
+  where 1 <= plates.size <= belt_length
+
+pub fn Round.fits(self, seating: [Habit]) -> Bool { serve(seating, @plates) == @returned }
+
+pub type Outcome = playing | solved | given_up
+
+// A rejection names the round whose belt shows that the seating is wrong.
+pub type Verdict = accepted | rejected(round: Size)
+
+pub type Game {
+  pub readonly puzzle: Puzzle,
+  pub readonly rounds: List<Round> = [],
+  pub readonly outcome: Outcome = :playing,
+}
+  // Appetites are fresh: what came back depends on that belt's plates, and on no earlier belt.
+  claim every round in @rounds { round.returned == serve(@puzzle.seating, round.plates) }
+
+pub fn Game.new(puzzle: Puzzle) -> Game { Game { puzzle } }
+
+// Sends a belt round, and returns its place in `rounds`. One that was sent before isn't counted
+// again, since it can only come back the same.
+pub fn Game.send(edit self, plates: [Dish]) -> Size {
+  require @outcome == :playing and 1 <= plates.size <= belt_length
+  claim result < @rounds.size and @rounds[result].plates == plates
+  claim identical(@puzzle, old @puzzle)
+
+  if @rounds.find_where(round => round.plates == plates) is some(earlier) { return earlier }
+  @rounds.push(Round { plates, returned: serve(@puzzle.seating, plates) })
+  @rounds.size - 1
+}
+
+// Judges a seating. It costs nothing if one of the belts so far already rules it out.
+pub fn Game.judge(edit self, seating: [Habit]) -> Verdict {
+  require @outcome == :playing
+
+  // A seating is rejected only with a belt on which it behaves differently from the real one.
+  claim if result is :rejected(at) {
+    at < @rounds.size
+      and serve(seating, @rounds[at].plates) != serve(@puzzle.seating, @rounds[at].plates)
+  }
+
+  // Nobody loses with the right answer, and nobody wins with one that some belt would expose.
+  claim if seating == @puzzle.seating { result == :accepted }
+  claim if result == :accepted {
+    every plates: List<Dish> {
+      plates.size > belt_length or serve(seating, plates) == serve(@puzzle.seating, plates)
+    }
+  }
+
+  claim (@outcome == :solved) == (result == :accepted)
+  claim identical(@puzzle, old @puzzle)
+
+  if @rounds.find_where(round => not round.fits(seating)) is some(at) { return :rejected(at) }
+  plates = telling_belt(seating, @puzzle.seating) else {
+    @outcome = :solved
+    return :accepted
+  }
+
+  @rounds.push(Round { plates, returned: serve(@puzzle.seating, plates), refutes: seating })
+  :rejected(@rounds.size - 1)
+}
+
+pub fn Game.give_up(edit self) {
+  if @outcome == :playing { @outcome = :given_up }
+}
+
+// The score, in which lower is better.
+pub fn Game.belts_used(self) -> Int {
+  @rounds.sum(round => if round.refutes is none { 1 } else { wrong_seating_cost })
+}
+
+pub fn Game.stars(self) -> Int {
+  if @outcome != :solved { return 0 }
+  over_par = @belts_used() - @puzzle.par
+  if over_par <= 0 { 3 } else if over_par <= 2 { 2 } else { 1 }
+}
+
+// How many seatings fit the evidence before any belt, and then after each one.
+pub fn Game.suspect_counts(self) -> List<Int> {
+  var seatings = all_seatings(@puzzle.hand, @puzzle.seating.size)
+  var counts: List<Int> = [seatings.size]
+  for round in @rounds {
+    narrow(edit seatings, round.plates, round.returned)
+    counts.push(seatings.size)
+  }
+
+  counts
+}
