@@ -1,0 +1,37 @@
+import test_tabs { css, open_tab, wait }
+import ./screen { caption, drawn, load, send }
+
+with test_tabs
+
+test "a belt goes behind the curtain, and comes back with gaps" {
+  tab = open_tab("/")
+  expect tab.is_disabled("Send the belt")
+  load(tab, "CSPEPC")
+  tab.click("Send the belt")
+  wait(500ms)
+  expect drawn(tab, ".belt") == "CSPEPC"
+  expect tab.is_disabled("Add salmon")
+  wait(4s)
+  expect drawn(tab, ".belt") == "...E.C"
+  expect caption(tab) == "4 plates were eaten. Pick a dish to start the next belt."
+  expect tab.is_disabled("Send the belt")
+}
+
+test "a belt holds eight plates, which can be taken off again" {
+  tab = open_tab("/")
+  load(tab, "ESPCESPC")
+  expect tab.is_disabled("Add egg roll")
+  tab.click("Take off plate 2, salmon")
+  expect drawn(tab, ".belt") == "EPCESPC"
+  tab.click("Clear")
+  expect drawn(tab, ".belt") == ""
+}
+
+test "the next dish starts a new belt" {
+  tab = open_tab("/")
+  send(tab, "CCC")
+  expect drawn(tab, ".belt") == "..C"
+  load(tab, "E")
+  wait(5s)
+  expect drawn(tab, ".belt") == "E"
+}

@@ -1,0 +1,76 @@
+// The picture of the restaurant, with the plates where they are now.
+import ./belt { belt_length }
+import ./conveyor
+import ./game { Round }
+import ./habits { Dish }
+import ./play
+import ./scenery { Counter, Curtain, Room }
+import ./sushi { Gap, Plate }
+import ./track
+
+const stage_width = 800.0
+
+pub view Stage() {
+  <div class="stage">
+    <svg
+      viewBox="0 0 {stage_width} 380"
+      role="img"
+      aria-label="A sushi belt that loops behind a curtain"
+    >
+      <Room/>
+      <Counter moved={conveyor.moved}/>
+      <g class="belt">
+        if conveyor.round is some(round) { <SentPlates round={round}/> } else { <LoadedPlates/> }
+      </g>
+      <Curtain seats={play.game.puzzle.seating.size} is_lifted={false}/>
+    </svg>
+    <UnloadButtons/>
+  </div>
+}
+
+view LoadedPlates() {
+  for slot in 0..belt_length {
+    if conveyor.loaded.get(slot) is some(dish) {
+      <Place slot={slot} moved={0.0} place={dish}/>
+    } else {
+      point = track.position(slot, 0.0)
+      <text class="slot-number" x={point.x} y={point.y + 6.0}>"{slot + 1}"</text>
+    }
+  }
+}
+
+view SentPlates(round: Round) {
+  for slot, dish in round.plates key slot {
+    // Every eaten plate goes at the same spot, so that the drawing can't give a seat away.
+    is_past = conveyor.moved >= track.distance_to(slot, stage_width / 2.0)
+    <Place
+      slot={slot}
+      moved={conveyor.moved}
+      place={if is_past { round.returned[slot] } else { dish }}
+    />
+  }
+}
+
+view Place(slot: Int, moved: F64, place: Dish?) {
+  point = track.position(slot, moved)
+
+  <g
+    class="place"
+    transform="translate({point.x.to_fixed(1)} {point.y.to_fixed(1)})"
+    data-dish={place?.name else "gap"}
+  >
+    if place is some(dish) { <Plate dish={dish}/> } else { <Gap/> }
+  </g>
+}
+
+// These lie over the loaded plates, since a shape in a picture can't be a button.
+view UnloadButtons() {
+  for slot, dish in conveyor.loaded key slot {
+    <button
+      class="plain unload"
+      style.left="{100.0 * track.position(slot, 0.0).x / stage_width}%"
+      aria-label="Take off plate {slot + 1}, {dish.label}"
+      on.click={conveyor.unload(slot)}
+    ></button>
+  }
+}

@@ -1,0 +1,28 @@
+:root {
+  --paper: #f6eedd;
+  --card: #fffcf4;
+  --edge: #dfd0b2;
+  --ink: #2d231d;
+  --faint-ink: #6f6151;
+  --indigo: #243d74;
+  --red: #c23b22;
+  --green: #28703c;
+  --gold: #f2b632;
+  --radius: 10px;
+  --font-heading: "Iowan Old Style", "Palatino Linotype", Palatino, Georgia, serif;
+}
+
+body { background: var(--paper); color: var(--ink) }
+h1, h2, h3, p { margin: 0 }
+h2 { font-size: 1.25rem }
+button { touch-action: manipulation }
+
+.page { max-width: 1260px; margin: 0 auto; padding: 0 20px 24px; background: none }
+
+.masthead { display: flex; flex-wrap: wrap; align-items: center; gap: 4px 12px; padding: 12px 0 }
+.masthead h1 { margin-right: auto; color: var(--indigo); font-size: 1.65rem }
+
+@media (max-width: 600px) {
+  .page { padding-inline: 8px }
+  .masthead h1 { font-size: 1.2rem }
+}

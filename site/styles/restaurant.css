@@ -1,0 +1,37 @@
+.restaurant {
+  overflow: hidden;
+  border-radius: 14px;
+  background: var(--card);
+  box-shadow: 0 0 0 1px var(--edge), 0 8px 20px -12px #35231f88;
+}
+
+.stage { position: relative; container-type: inline-size; user-select: none }
+.stage > svg { display: block; width: 100% }
+
+.line { fill: none; stroke-width: 2.2; stroke-linecap: round; stroke-linejoin: round }
+.rim-egg { fill: #8460b8 }
+.rim-salmon { fill: #2f86c9 }
+.rim-shrimp { fill: #e0527e }
+.rim-cucumber { fill: #4aa552 }
+.gap { fill: none; stroke: #b3a58c; stroke-width: 2.5; stroke-dasharray: 6 5 }
+.slot-number { fill: #b4b9c4; font-size: 18px; font-weight: 700; text-anchor: middle }
+.plate-icon { display: block; width: 100%; height: auto }
+
+.unload { position: absolute; top: 75%; width: 9%; height: 17%; min-height: 0; padding: 0; translate: -50% }
+.unload:hover { background: #fff4 }
+
+.caption { padding: 7px 14px; background: #35231f; color: #fbe7bd; font-size: 0.9rem; text-align: center }
+
+.kitchen { display: flex; flex-wrap: wrap; align-items: center; gap: 8px; padding: 10px 12px }
+.dishes { display: grid; flex: 1 1 30rem; grid-template-columns: repeat(4, 1fr); gap: 6px }
+.dish { height: auto; gap: 4px; padding: 6px; text-transform: capitalize }
+.dish .plate-icon { flex: none; width: 46px }
+.dish:active:enabled { translate: 0 1px }
+.send { min-width: 9.5rem; height: 48px }
+
+@media (max-width: 600px) {
+  /* The caption keeps its height, so that the dishes don't move under a finger. */
+  .caption { display: grid; place-items: center; min-height: 3.3rem; font-size: 0.8rem }
+  .dish { flex-direction: column; gap: 0; font-size: 0.75rem }
+  .send { flex: 1 }
+}
