@@ -1,4 +1,6 @@
+import widgets/tooltips
 import ./belt { belt_length }
+import ./cards { Hand }
 import ./conveyor
 import ./kitchen { Kitchen }
 import ./stage { Stage }
@@ -13,7 +15,9 @@ view Page() {
         <p class="caption" role="status"><Caption/></p>
         <Kitchen/>
       </section>
+      <Hand/>
     </main>
+    <tooltips.Tooltips/>
   </div>
 }
 

@@ -23,3 +23,5 @@ pub fn drawn(tab: BrowserTab, parent: Str) -> Text {
 }
 
 pub fn caption(tab: BrowserTab) -> Text { tab.texts(css(".caption")).join("") }
+
+pub fn seated(tab: BrowserTab) -> List<Text> { tab.texts(css(".seat strong, .seat .unknown")) }

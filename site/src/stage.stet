@@ -5,6 +5,7 @@ import ./game { Round }
 import ./habits { Dish }
 import ./play
 import ./scenery { Counter, Curtain, Room }
+import ./seats { Seats }
 import ./sushi { Gap, Plate }
 import ./track
 
@@ -24,6 +25,7 @@ pub view Stage() {
       </g>
       <Curtain seats={play.game.puzzle.seating.size} is_lifted={false}/>
     </svg>
+    <Seats/>
     <UnloadButtons/>
   </div>
 }

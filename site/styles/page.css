@@ -12,7 +12,7 @@
   --font-heading: "Iowan Old Style", "Palatino Linotype", Palatino, Georgia, serif;
 }
 
-body { background: var(--paper); color: var(--ink) }
+html, body { background: var(--paper); color: var(--ink) }
 h1, h2, h3, p { margin: 0 }
 h2 { font-size: 1.25rem }
 button { touch-action: manipulation }

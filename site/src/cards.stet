@@ -1,0 +1,49 @@
+// The hand of habit cards.
+import icons { Icon }
+import ./faces { FaceIcon }
+import ./habits { Habit }
+import ./play
+
+pub view Hand() {
+  <section class="hand" aria-label="Habit cards">
+    <header>
+      <div>
+        <h2>"Who's dining?"</h2>
+        <p>"Pick a card for seat {play.guess.cursor + 1}."</p>
+      </div>
+    </header>
+    <ul>
+      for habit in play.game.puzzle.hand { <Card habit={habit}/> }
+    </ul>
+  </section>
+}
+
+view Card(habit: Habit) {
+  seat = play.guess.seats.find(habit)
+  is_crossed_out = play.guess.crossed_out.has(habit)
+
+  <li class="habit" class.seated={seat is not none} class.crossed-out={is_crossed_out}>
+    <button
+      class="plain habit-body"
+      aria-label={habit.title}
+      aria-describedby="rule-{habit.name}"
+      on.click={play.pick(habit)}
+    >
+      <FaceIcon habit={habit}/>
+      <span>
+        <strong>{habit.title}</strong>
+        if seat is some(at) { <span class="seat-badge">"Seat {at + 1}"</span> }
+        <span class="rule" id="rule-{habit.name}">{habit.rule}</span>
+      </span>
+    </button>
+    <button
+      class="plain cross-out"
+      aria-label="Cross out {habit.title}"
+      aria-pressed={is_crossed_out}
+      data-tip="Cross out, as a note to yourself"
+      on.click={play.toggle_crossed_out(habit)}
+    >
+      <Icon name={icons.ban}/>
+    </button>
+  </li>
+}

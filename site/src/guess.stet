@@ -1,0 +1,65 @@
+// The player's working answer: cards in some of the seats, and cards that they've crossed out.
+import ./habits { Habit }
+
+// `cursor` is the seat that the next card goes to.
+pub type Guess {
+  pub readonly seats: List<Habit?>,
+  pub readonly cursor: Size = 0,
+  pub readonly crossed_out: List<Habit> = [],
+}
+  claim @cursor < @seats.size
+  // No card is in two seats.
+  claim every later in 0..@seats.size {
+    every earlier in 0..later { @seats[earlier] is none or @seats[earlier] != @seats[later] }
+  }
+
+pub fn Guess.new(seats: Size) -> Guess {
+  require seats >= 1
+
+  Guess { seats: List.filled(seats, none) }
+}
+
+// The cards that are seated, upstream first.
+pub fn Guess.seating(self) -> List<Habit> { @seats.filter_map(card => card) }
+
+pub fn Guess.is_complete(self) -> Bool { not @seats.has(none) }
+
+pub fn Guess.point_at(edit self, seat: Size) {
+  require seat < @seats.size
+
+  @cursor = seat
+}
+
+// Puts a card in a seat. If it comes from another seat, the two seats trade cards.
+pub fn Guess.place(edit self, habit: Habit, seat: Size) {
+  require seat < @seats.size
+  claim @seats.size == old @seats.size and @seats[seat] == habit
+
+  if @seats.find(habit) is some(from) { @seats.swap(from, seat) } else { @seats[seat] = habit }
+  @crossed_out.retain(other => other != habit)
+  @cursor = if @seats[seat..].find(none) is some(ahead) {
+    seat + ahead
+  } else {
+    @seats.find(none) else seat
+  }
+}
+
+// A click on a card sends it to the cursor, or takes it back if it's there already.
+pub fn Guess.pick(edit self, habit: Habit) {
+  if @seats[@cursor] == habit { @unseat(habit) } else { @place(habit, @cursor) }
+}
+
+pub fn Guess.unseat(edit self, habit: Habit) {
+  seat = @seats.find(habit) else return
+  @seats[seat] = none
+  @cursor = seat
+}
+
+pub fn Guess.toggle_crossed_out(edit self, habit: Habit) {
+  if @crossed_out.has(habit) {
+    @crossed_out.retain(other => other != habit)
+  } else {
+    @unseat(habit)
+    @crossed_out.push(habit)
+  }
+}

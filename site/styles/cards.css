@@ -1,0 +1,48 @@
+.hand { margin-top: 12px }
+.hand header { display: flex; flex-wrap: wrap; align-items: center; gap: 8px; margin-bottom: 10px }
+.hand header div { flex: 1 1 16rem }
+.hand header p { color: var(--faint-ink); font-size: 0.875rem }
+.hand ul { display: grid; grid-template-columns: repeat(3, 1fr); gap: 8px; margin: 0; padding: 0; list-style: none }
+
+.face-icon { display: block; height: auto }
+.rule { display: block; color: var(--faint-ink); font-size: 0.8125rem; font-weight: 400; line-height: 1.25 }
+
+.habit { position: relative; margin: 0; border-radius: 10px; background: var(--card); box-shadow: 0 0 0 1px var(--edge) }
+.habit.seated { box-shadow: 0 0 0 2px var(--indigo) }
+.habit.crossed-out { background: none }
+.crossed-out .face-icon { filter: grayscale(1); opacity: 0.4 }
+.crossed-out :is(strong, .rule) { text-decoration: line-through }
+
+.habit-body {
+  display: grid;
+  grid-template-columns: 50px 1fr;
+  align-items: center;
+  gap: 8px;
+  width: 100%;
+  height: 100%;
+  padding: 6px 8px;
+  text-align: start;
+  white-space: normal;
+}
+
+.seat-badge { margin-left: 6px; padding: 1px 6px; border-radius: 8px; background: var(--indigo); color: white; font-size: 0.7rem; white-space: nowrap }
+
+.cross-out {
+  position: absolute;
+  inset: 0 0 auto auto;
+  display: grid;
+  place-items: center;
+  width: 28px;
+  height: 28px;
+  min-height: 0;
+  padding: 0;
+  color: #9a8b73;
+}
+
+.cross-out:hover, .cross-out[aria-pressed="true"] { background: none; color: var(--red) }
+
+@media (max-width: 600px) {
+  .hand ul { grid-template-columns: 1fr 1fr }
+  .habit-body { grid-template-columns: 36px 1fr; gap: 5px; padding: 6px 4px }
+  .rule { font-size: 0.75rem }
+}
