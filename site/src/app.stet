@@ -3,6 +3,7 @@ import ./belt { belt_length }
 import ./cards { Hand }
 import ./conveyor
 import ./kitchen { Kitchen }
+import ./notebook { Notebook }
 import ./stage { Stage }
 import ./words
 
@@ -10,12 +11,13 @@ view Page() {
   <div class="page light">
     <header class="masthead"><h1>"Diners Behind the Curtain"</h1></header>
     <main>
-      <section class="restaurant" aria-label="The restaurant">
+      <section class="restaurant" id="restaurant" aria-label="The restaurant">
         <Stage/>
         <p class="caption" role="status"><Caption/></p>
         <Kitchen/>
       </section>
       <Hand/>
+      <aside><Notebook/></aside>
     </main>
     <tooltips.Tooltips/>
   </div>

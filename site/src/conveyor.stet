@@ -34,6 +34,12 @@ pub fn clear() {
   @loaded = []
 }
 
+pub fn load_again(plates: [Dish]) {
+  clear()
+  @loaded = plates
+  Window.scroll_into_view("restaurant")
+}
+
 // Sends the loaded plates, or brings home those that are moving. A round is recorded before it
 // moves, so stopping the belt can't take it back.
 pub fn send_or_hurry() {

@@ -22,6 +22,14 @@ button { touch-action: manipulation }
 .masthead { display: flex; flex-wrap: wrap; align-items: center; gap: 4px 12px; padding: 12px 0 }
 .masthead h1 { margin-right: auto; color: var(--indigo); font-size: 1.65rem }
 
+main { display: grid; grid-template: auto 1fr / minmax(0, 1fr) 400px; align-items: start; gap: 0 24px }
+aside { display: grid; grid-area: 1 / 2 / 3; gap: 16px }
+
+@media (max-width: 1040px) {
+  main { display: block }
+  aside { margin-top: 20px }
+}
+
 @media (max-width: 600px) {
   .page { padding-inline: 8px }
   .masthead h1 { font-size: 1.2rem }

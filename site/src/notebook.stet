@@ -1,0 +1,102 @@
+// The record of every belt, beside what the player's own seating would have done with it.
+import ./belt { eater }
+import ./conveyor
+import ./faces { FaceIcon }
+import ./game { Round }
+import ./habits { Dish, Habit }
+import ./play
+import ./sushi { PlateIcon }
+import ./words
+
+pub view Notebook() {
+  live suspects = play.game.suspect_counts()
+
+  <section class="notebook" aria-label="Notebook">
+    <header>
+      <h2>"Cook's notebook"</h2>
+      <p class="score">
+        <strong>{play.game.belts_used().with_noun("belt", "belts")}</strong>
+        " · par {play.game.puzzle.par}"
+      </p>
+    </header>
+    if play.game.rounds.is_empty() { <BlankPage suspects={@suspects[0]}/> }
+    <ol reversed>
+      for index in reverse 0..play.game.rounds.size {
+        <Entry index={index} round={play.game.rounds[index]} suspects={@suspects[index + 1]}/>
+      }
+    </ol>
+  </section>
+}
+
+view BlankPage(suspects: Int) {
+  <div class="blank-page">
+    <p>"There are " <strong>"{suspects.with_commas()} ways"</strong> " to fill the seats."</p>
+    <ol>
+      <li><strong>"Send a belt."</strong> " Each hidden diner takes plates by one habit."</li>
+      <li><strong>"Read the gaps."</strong> " Every belt is written down here."</li>
+      <li><strong>"Seat the cards"</strong> " that explain them, and lift the curtain."</li>
+    </ol>
+  </div>
+}
+
+view Entry(index: Size, round: Round, suspects: Int) {
+  <li class="entry" id="belt-{index + 1}" class.current={conveyor.shown == index}>
+    <header>
+      <h3>"Belt {index + 1}"</h3>
+      <button
+        class="ghost small"
+        aria-label="Load again: belt {index + 1}"
+        on.click={conveyor.load_again(round.plates)}
+      >
+        "Load again"
+      </button>
+    </header>
+    <Strip title="Sent" kind="sent" row={round.plates.map(dish => some(dish))}/>
+    if conveyor.is_moving and conveyor.shown == index {
+      <p class="on-its-way">"On its way round…"</p>
+    } else {
+      <Strip title="Back" kind="back" row={round.returned}/>
+      <Findings round={round} seating={play.guess.seating()} suspects={suspects}/>
+    }
+  </li>
+}
+
+view Strip(title: Str, kind: Literal, row: [Dish?]) {
+  <div class="strip" role="img" aria-label="{title}: {words.describe_row(row)}">
+    <span>{title}</span>
+    <div class={kind}>
+      for at, place in row key at { <PlateIcon place={place}/> }
+    </div>
+  </div>
+}
+
+view Findings(round: Round, seating: [Habit], suspects: Int) {
+  if not seating.is_empty() { <Meals title="Yours" round={round} seating={seating}/> }
+  <footer>
+    <span class="suspects">{words.describe_suspects(suspects)}</span>
+    if seating.is_empty() {
+      <span>"Seat a card to compare"</span>
+    } else if round.fits(seating) {
+      <strong class="fit agrees">"✓ Yours matches"</strong>
+    } else {
+      <strong class="fit">"✗ Yours differs"</strong>
+    }
+  </footer>
+}
+
+// Who in this seating would eat each plate, with a mark wherever that isn't what happened.
+view Meals(title: Str, round: Round, seating: [Habit]) {
+  <div class="strip">
+    <span>{title}</span>
+    <div class="meals">
+      for at, dish in round.plates key at {
+        diner = eater(seating, round.plates, at).map(seat => seating[seat])
+        differs = (diner is none) == (round.returned[at] is none)
+        meal = words.describe_meal(dish, diner, differs)
+        <span class.differs={differs} role="img" aria-label={meal} data-tip={meal}>
+          if diner is some(habit) { <FaceIcon habit={habit}/> } else { <PlateIcon place={dish}/> }
+        </span>
+      }
+    </div>
+  </div>
+}

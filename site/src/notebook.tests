@@ -1,0 +1,56 @@
+// The hidden diners here are Mouse, Bear and Fox, and the spare cards are Cat and Owl.
+import test_tabs { BrowserTab, css, open_tab, wait }
+import ./screen { drawn, load, send }
+
+with test_tabs
+
+fn meal(tab: BrowserTab, plate: Int) -> Text { tab.name_of(css(".meals > :nth-child({plate})")) }
+
+test "each belt is written down, with how many seatings are left" {
+  tab = open_tab("/")
+  expect tab.is_visible("60 ways")
+  send(tab, "C")
+  send(tab, "SCCEC")
+  expect tab.texts(css(".entry h3")) == ["Belt 2", "Belt 1"]
+  expect drawn(tab, "#belt-2 .sent") == "SCCEC"
+  expect drawn(tab, "#belt-2 .back") == "...E."
+  expect tab.texts(css(".score")) == ["2 belts · par 2"]
+
+  // Only the bear eats a lone cucumber. He has three seats, and the other two go in 4 × 3 ways.
+  expect tab.texts(css("#belt-1 .suspects")) == ["36 seatings are left"]
+}
+
+test "a belt's result is held back until it has come round" {
+  tab = open_tab("/")
+  load(tab, "CCC")
+  tab.click("Send the belt")
+  expect drawn(tab, "#belt-1 .back") == ""
+  wait(4s)
+  expect drawn(tab, "#belt-1 .back") == "..C"
+}
+
+test "the player's seating is compared with each belt, plate by plate" {
+  tab = open_tab("/")
+  send(tab, "CCC")
+  tab.click("Owl")
+  expect meal(tab, 1) == "Nobody takes the cucumber, but it was eaten"
+  expect meal(tab, 3) == "Owl takes the cucumber, but it came back"
+  expect tab.texts(css(".fit")) == ["✗ Yours differs"]
+  tab.click("Bear")
+  expect meal(tab, 1) == "Bear takes the cucumber"
+  expect tab.count(css(".differs")) == 1 and tab.count(css(".differs [data-face=owl]")) == 1
+  tab.click("Empty seat 1")
+  expect tab.texts(css(".fit")) == ["✓ Yours matches"]
+}
+
+test "a belt can be loaded again, and costs nothing unless it's changed" {
+  tab = open_tab("/")
+  send(tab, "CEP")
+  tab.click("Load again: belt 1")
+  expect drawn(tab, ".belt") == "CEP"
+  send(tab, "")
+  expect tab.texts(css(".score strong")) == ["1 belt"]
+  tab.click("Load again: belt 1")
+  send(tab, "S")
+  expect drawn(tab, "#belt-2 .sent") == "CEPS"
+}
