@@ -4,5 +4,6 @@
 @import "./styles/seats.css";
 @import "./styles/cards.css";
 @import "./styles/notebook.css";
+@import "./styles/ending.css";
 
 @palette { color: #c23b22 }

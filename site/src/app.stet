@@ -1,9 +1,13 @@
+import widgets/dialog
+import widgets/toasts
 import widgets/tooltips
 import ./belt { belt_length }
 import ./cards { Hand }
 import ./conveyor
+import ./ending { Ending }
 import ./kitchen { Kitchen }
 import ./notebook { Notebook }
+import ./play
 import ./stage { Stage }
 import ./words
 
@@ -14,17 +18,21 @@ view Page() {
       <section class="restaurant" id="restaurant" aria-label="The restaurant">
         <Stage/>
         <p class="caption" role="status"><Caption/></p>
-        <Kitchen/>
+        if play.is_playing { <Kitchen/> } else { <Ending/> }
       </section>
       <Hand/>
       <aside><Notebook/></aside>
     </main>
+    <dialog.ConfirmDialog/>
+    <toasts.ToastList/>
     <tooltips.Tooltips/>
   </div>
 }
 
 view Caption() {
-  if conveyor.is_moving {
+  if not play.is_playing {
+    "Behind the curtain: {words.describe_seating(play.game.puzzle.seating)}."
+  } else if conveyor.is_moving {
     "The belt is going round…"
   } else if conveyor.round is some(round) {
     "{words.describe_return(round.returned)} Pick a dish to start the next belt."

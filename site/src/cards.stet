@@ -1,5 +1,6 @@
 // The hand of habit cards.
 import icons { Icon }
+import ./answer { Advice, AnswerButtons }
 import ./faces { FaceIcon }
 import ./habits { Habit }
 import ./play
@@ -9,8 +10,9 @@ pub view Hand() {
     <header>
       <div>
         <h2>"Who's dining?"</h2>
-        <p>"Pick a card for seat {play.guess.cursor + 1}."</p>
+        if play.is_playing { <p class="advice" role="status"><Advice/></p> }
       </div>
+      if play.is_playing { <AnswerButtons/> }
     </header>
     <ul>
       for habit in play.game.puzzle.hand { <Card habit={habit}/> }
@@ -19,14 +21,20 @@ pub view Hand() {
 }
 
 view Card(habit: Habit) {
-  seat = play.guess.seats.find(habit)
-  is_crossed_out = play.guess.crossed_out.has(habit)
+  seat = if play.is_playing {
+    play.guess.seats.find(habit)
+  } else {
+    play.game.puzzle.seating.find(habit)
+  }
+
+  is_crossed_out = play.is_playing and play.guess.crossed_out.has(habit)
 
   <li class="habit" class.seated={seat is not none} class.crossed-out={is_crossed_out}>
     <button
       class="plain habit-body"
       aria-label={habit.title}
       aria-describedby="rule-{habit.name}"
+      disabled={not play.is_playing}
       on.click={play.pick(habit)}
     >
       <FaceIcon habit={habit}/>
@@ -41,6 +49,7 @@ view Card(habit: Habit) {
       aria-label="Cross out {habit.title}"
       aria-pressed={is_crossed_out}
       data-tip="Cross out, as a note to yourself"
+      hidden={not play.is_playing}
       on.click={play.toggle_crossed_out(habit)}
     >
       <Icon name={icons.ban}/>

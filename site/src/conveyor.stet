@@ -1,10 +1,12 @@
 // What's on the belt now: the plates that are being loaded, or a round that's going or gone by.
+import widgets/toasts
 import ./belt { belt_length }
 import ./habits { Dish }
 import ./play
 import ./track
 
-const lap_milliseconds = 3600.0
+// The belt slows down once there are diners to watch.
+live lap_milliseconds = if play.is_playing { 3600.0 } else { 8000.0 }
 
 // The plates that are loaded and not yet sent.
 pub var loaded: List<Dish> = []
@@ -13,10 +15,17 @@ pub var loaded: List<Dish> = []
 pub var shown: Size? = none
 pub var moved = 0.0
 
-pub live round = play.game.rounds.get(try @shown)
-pub live is_moving = @round is not none and @moved < track.lap
-pub live can_load = play.game.outcome == :playing and not @is_moving and @loaded.size < belt_length
-pub live can_send = play.game.outcome == :playing and @round is none and not @loaded.is_empty()
+pub live is_moving = @shown is not none and @moved < track.lap
+
+// Plates that were being loaded make way for a round that's moving, and then come back.
+pub live round = if @is_moving or @loaded.is_empty() {
+  play.game.rounds.get(try @shown)
+} else {
+  none
+}
+
+pub live can_load = play.is_playing and not @is_moving and @loaded.size < belt_length
+pub live can_send = play.is_playing and @round is none and not @loaded.is_empty()
 
 pub fn load(dish: Dish) {
   if not @can_load { return }
@@ -47,20 +56,31 @@ pub fn send_or_hurry() {
     run.stop()
     @moved = track.lap
   } else if @can_send {
-    run(play.send(@loaded))
+    rounds_before = play.game.rounds.size
+    index = play.send(@loaded)
+    if index < rounds_before {
+      toasts.show("That's the same as belt {index + 1}, so it's free.")
+    }
+
+    @loaded = []
+    run(index)
   }
 }
 
 // Shows a recorded round going once round the loop.
-pub action run(index: Size) {
+pub fn watch(index: Size) {
+  run(index)
+  Window.scroll_into_view("restaurant")
+}
+
+action run(index: Size) {
   restart if running
 
-  @loaded = []
   @shown = index
   @moved = if Window.matches_media("(prefers-reduced-motion: reduce)") { track.lap } else { 0.0 }
   started = await Window.next_frame()
   while @moved < track.lap {
     now = await Window.next_frame()
-    @moved = track.lap * min((now - started) / lap_milliseconds, 1.0)
+    @moved = track.lap * min((now - started) / @lap_milliseconds, 1.0)
   }
 }

@@ -1,8 +1,9 @@
 // The record of every belt, beside what the player's own seating would have done with it.
+import icons { Icon }
 import ./belt { eater }
 import ./conveyor
 import ./faces { FaceIcon }
-import ./game { Round }
+import ./game { Round, wrong_seating_cost }
 import ./habits { Dish, Habit }
 import ./play
 import ./sushi { PlateIcon }
@@ -43,22 +44,45 @@ view Entry(index: Size, round: Round, suspects: Int) {
   <li class="entry" id="belt-{index + 1}" class.current={conveyor.shown == index}>
     <header>
       <h3>"Belt {index + 1}"</h3>
-      <button
-        class="ghost small"
-        aria-label="Load again: belt {index + 1}"
-        on.click={conveyor.load_again(round.plates)}
-      >
-        "Load again"
-      </button>
+      <EntryButton index={index} round={round}/>
     </header>
+    if round.refutes is some(seating) {
+      <p class="refutes">
+        "Disproves {words.describe_seating(seating)}. Counts as {wrong_seating_cost} belts."
+      </p>
+    }
     <Strip title="Sent" kind="sent" row={round.plates.map(dish => some(dish))}/>
     if conveyor.is_moving and conveyor.shown == index {
       <p class="on-its-way">"On its way round…"</p>
     } else {
       <Strip title="Back" kind="back" row={round.returned}/>
-      <Findings round={round} seating={play.guess.seating()} suspects={suspects}/>
+      if play.is_playing {
+        <Findings round={round} seating={play.guess.seating()} suspects={suspects}/>
+      } else {
+        <Meals title="Who" round={round} seating={play.game.puzzle.seating}/>
+      }
     }
   </li>
+}
+
+view EntryButton(index: Size, round: Round) {
+  if play.is_playing {
+    <button
+      class="ghost small"
+      aria-label="Load again: belt {index + 1}"
+      on.click={conveyor.load_again(round.plates)}
+    >
+      <Icon name={icons.rotate_ccw}/>"Load again"
+    </button>
+  } else {
+    <button
+      class="ghost small"
+      aria-label="Watch belt {index + 1}"
+      on.click={conveyor.watch(index)}
+    >
+      <Icon name={icons.play}/>"Watch"
+    </button>
+  }
 }
 
 view Strip(title: Str, kind: Literal, row: [Dish?]) {

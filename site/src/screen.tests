@@ -25,3 +25,8 @@ pub fn drawn(tab: BrowserTab, parent: Str) -> Text {
 pub fn caption(tab: BrowserTab) -> Text { tab.texts(css(".caption")).join("") }
 
 pub fn seated(tab: BrowserTab) -> List<Text> { tab.texts(css(".seat strong, .seat .unknown")) }
+
+pub fn answer(tab: BrowserTab, cards: [Str]) {
+  for card in cards { tab.click(card) }
+  tab.click("Lift the curtain")
+}

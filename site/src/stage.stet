@@ -1,6 +1,7 @@
 // The picture of the restaurant, with the plates where they are now.
-import ./belt { belt_length }
+import ./belt { belt_length, eater }
 import ./conveyor
+import ./diners { Diners }
 import ./game { Round }
 import ./habits { Dish }
 import ./play
@@ -12,6 +13,8 @@ import ./track
 const stage_width = 800.0
 
 pub view Stage() {
+  seating = play.game.puzzle.seating
+
   <div class="stage">
     <svg
       viewBox="0 0 {stage_width} 380"
@@ -20,13 +23,14 @@ pub view Stage() {
     >
       <Room/>
       <Counter moved={conveyor.moved}/>
+      if not play.is_playing { <Diners seating={seating}/> }
       <g class="belt">
         if conveyor.round is some(round) { <SentPlates round={round}/> } else { <LoadedPlates/> }
       </g>
-      <Curtain seats={play.game.puzzle.seating.size} is_lifted={false}/>
+      <Curtain seats={seating.size} is_lifted={not play.is_playing}/>
     </svg>
-    <Seats/>
-    <UnloadButtons/>
+    if play.is_playing { <Seats/> }
+    if conveyor.round is none { <UnloadButtons/> }
   </div>
 }
 
@@ -43,14 +47,23 @@ view LoadedPlates() {
 
 view SentPlates(round: Round) {
   for slot, dish in round.plates key slot {
-    // Every eaten plate goes at the same spot, so that the drawing can't give a seat away.
-    is_past = conveyor.moved >= track.distance_to(slot, stage_width / 2.0)
+    is_past = conveyor.moved >= track.distance_to(slot, vanishing_x(round, slot))
     <Place
       slot={slot}
       moved={conveyor.moved}
       place={if is_past { round.returned[slot] } else { dish }}
     />
   }
+}
+
+// While the curtain is down, every eaten plate goes at the same spot, which gives no seat away.
+fn vanishing_x(round: Round, slot: Size) -> F64 {
+  seating = play.game.puzzle.seating
+  if not play.is_playing and eater(seating, round.plates, slot) is some(seat) {
+    return track.seat_x(seat, seating.size)
+  }
+
+  stage_width / 2.0
 }
 
 view Place(slot: Int, moved: F64, place: Dish?) {

@@ -23,3 +23,5 @@ pub fn describe_meal(dish: Dish, diner: Habit?, differs: Bool) -> Text {
   if not differs { return meal }
   if diner is none { "{meal}, but it was eaten" } else { "{meal}, but it came back" }
 }
+
+pub fn describe_seating(seating: [Habit]) -> Text { seating.map(habit => habit.title).join(", ") }

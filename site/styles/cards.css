@@ -3,6 +3,9 @@
 .hand header div { flex: 1 1 16rem }
 .hand header p { color: var(--faint-ink); font-size: 0.875rem }
 .hand ul { display: grid; grid-template-columns: repeat(3, 1fr); gap: 8px; margin: 0; padding: 0; list-style: none }
+.lift { height: 42px }
+.lift:enabled { background: var(--indigo); color: white }
+.lift:enabled:hover { background: #32529a }
 
 .face-icon { display: block; height: auto }
 .rule { display: block; color: var(--faint-ink); font-size: 0.8125rem; font-weight: 400; line-height: 1.25 }
@@ -24,6 +27,8 @@
   text-align: start;
   white-space: normal;
 }
+
+.habit-body:disabled { opacity: 1; cursor: default }
 
 .seat-badge { margin-left: 6px; padding: 1px 6px; border-radius: 8px; background: var(--indigo); color: white; font-size: 0.7rem; white-space: nowrap }
 

@@ -10,6 +10,7 @@
 .entry h3 { font-size: 1rem }
 .entry footer { margin-top: 4px; color: var(--faint-ink); font-size: 0.8125rem }
 .on-its-way { padding: 16px; color: var(--faint-ink); font-style: italic; text-align: center }
+.refutes { color: var(--red); font-size: 0.8125rem }
 .fit { color: var(--red) }
 .fit.agrees { color: var(--green) }
 

@@ -14,7 +14,7 @@
 
 html, body { background: var(--paper); color: var(--ink) }
 h1, h2, h3, p { margin: 0 }
-h2 { font-size: 1.25rem }
+h2 { font-family: var(--font-heading); font-size: 1.3rem }
 button { touch-action: manipulation }
 
 .page { max-width: 1260px; margin: 0 auto; padding: 0 20px 24px; background: none }

@@ -24,8 +24,9 @@
 
 .kitchen { display: flex; flex-wrap: wrap; align-items: center; gap: 8px; padding: 10px 12px }
 .dishes { display: grid; flex: 1 1 30rem; grid-template-columns: repeat(4, 1fr); gap: 6px }
-.dish { height: auto; gap: 4px; padding: 6px; text-transform: capitalize }
-.dish .plate-icon { flex: none; width: 46px }
+.dish { height: auto; gap: 4px; padding: 6px; background: var(--paper); text-transform: capitalize }
+.dish .plate-icon { flex: none; width: 44px }
+.dish:hover:enabled { background: #f0e0bd }
 .dish:active:enabled { translate: 0 1px }
 .send { min-width: 9.5rem; height: 48px }
 

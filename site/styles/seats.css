@@ -32,7 +32,7 @@
 
 .filled .pinned { border: 2px solid var(--card); background: var(--card); color: var(--ink) }
 .pinned[aria-pressed="true"] { border: 2px solid var(--gold); box-shadow: 0 0 0 2px var(--gold), 0 0 18px #f2b63288 }
-.pinned .face-icon { flex: none; width: 6.6cqw }
+.pinned .face-icon { flex: none; width: 7.4cqw }
 .pinned strong { font-size: max(1.8cqw, 10px) }
 .pinned .rule { font-size: 1.45cqw; line-height: 1.15 }
 .seat-number { font-size: max(1.4cqw, 9px); font-weight: 700; text-transform: uppercase }

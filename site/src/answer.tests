@@ -1,0 +1,61 @@
+// The hidden diners here are Mouse, Bear and Fox, and the spare cards are Cat and Owl.
+import test_tabs { css, open_tab, wait }
+import ./screen { answer, caption, drawn, load, send }
+
+with test_tabs
+
+test "the right seating lifts the curtain, and shows who ate what" {
+  tab = open_tab("/")
+  send(tab, "CSPEPC")
+  expect tab.is_disabled("Lift the curtain")
+  expect tab.count(css(".diner")) == 0
+  answer(tab, ["Mouse", "Bear", "Fox"])
+  expect tab.texts(css(".ending h2")) == ["Solved in 1 belt!"]
+  expect tab.count(css(".ending .earned")) == 3
+  expect tab.texts(css(".diner text")) == ["Mouse", "Bear", "Fox"]
+  expect drawn(tab, "#diner-1 .helpings") == ""
+
+  // The salmon has reached the mouse, and nothing has reached the bear.
+  wait(2450ms)
+  expect drawn(tab, ".belt") == "C.PEPC"
+  wait(6s)
+  expect [1, 2, 3].map(seat => drawn(tab, "#diner-{seat} .helpings")) == ["S", "CP", "P"]
+  tab.click("Watch belt 1")
+  expect drawn(tab, ".belt") == "CSPEPC"
+}
+
+test "a wrong seating costs two belts once, and comes with a belt that disproves it" {
+  tab = open_tab("/")
+  answer(tab, ["Mouse", "Cat", "Fox"])
+  expect tab.is_disabled("Lift the curtain")
+  wait(4s)
+  expect (drawn(tab, "#belt-1 .sent"), drawn(tab, "#belt-1 .back")) == ("E", ".")
+  expect tab.is_visible("Disproves Mouse, Cat, Fox. Counts as 2 belts.")
+  expect tab.count(css(".differs")) == 1
+  expect tab.texts(css(".advice")) == ["Belt 1 rules this seating out."]
+  tab.click("Lift the curtain")
+  expect tab.is_visible("Belt 1 already rules that seating out, so this try was free.")
+  expect tab.texts(css(".score strong")) == ["2 belts"]
+  expect tab.count(css(".diner")) == 0
+}
+
+test "a half-loaded belt outlasts a wrong answer" {
+  tab = open_tab("/")
+  load(tab, "SPC")
+  answer(tab, ["Mouse", "Cat", "Fox"])
+  expect drawn(tab, ".belt") == "E"
+  wait(4s)
+  expect drawn(tab, ".belt") == "SPC"
+  expect tab.is_enabled("Send the belt")
+}
+
+test "giving up asks first, and earns no stars" {
+  tab = open_tab("/")
+  tab.click("Give up")
+  tab.click("Keep cooking")
+  expect tab.count(css(".diner")) == 0
+  tab.click("Give up")
+  tab.click("Show me")
+  expect caption(tab) == "Behind the curtain: Mouse, Bear, Fox."
+  expect tab.count(css(".ending .earned")) == 0
+}
