@@ -5,7 +5,7 @@ import ./screen { answer, caption, drawn, load, send }
 with test_tabs
 
 test "the right seating lifts the curtain, and shows who ate what" {
-  tab = open_tab("/")
+  tab = open_tab("/?night=4")
   send(tab, "CSPEPC")
   expect tab.is_disabled("Lift the curtain")
   expect tab.count(css(".diner")) == 0
@@ -25,7 +25,7 @@ test "the right seating lifts the curtain, and shows who ate what" {
 }
 
 test "a wrong seating costs two belts once, and comes with a belt that disproves it" {
-  tab = open_tab("/")
+  tab = open_tab("/?night=4")
   answer(tab, ["Mouse", "Cat", "Fox"])
   expect tab.is_disabled("Lift the curtain")
   wait(4s)
@@ -40,7 +40,7 @@ test "a wrong seating costs two belts once, and comes with a belt that disproves
 }
 
 test "a half-loaded belt outlasts a wrong answer" {
-  tab = open_tab("/")
+  tab = open_tab("/?night=4")
   load(tab, "SPC")
   answer(tab, ["Mouse", "Cat", "Fox"])
   expect drawn(tab, ".belt") == "E"
@@ -50,7 +50,7 @@ test "a half-loaded belt outlasts a wrong answer" {
 }
 
 test "giving up asks first, and earns no stars" {
-  tab = open_tab("/")
+  tab = open_tab("/?night=4")
   tab.click("Give up")
   tab.click("Keep cooking")
   expect tab.count(css(".diner")) == 0

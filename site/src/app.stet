@@ -13,7 +13,7 @@ import ./words
 
 view Page() {
   <div class="page light">
-    <header class="masthead"><h1>"Diners Behind the Curtain"</h1></header>
+    <Masthead/>
     <main>
       <section class="restaurant" id="restaurant" aria-label="The restaurant">
         <Stage/>
@@ -21,12 +21,22 @@ view Page() {
         if play.is_playing { <Kitchen/> } else { <Ending/> }
       </section>
       <Hand/>
-      <aside><Notebook/></aside>
+      <Notebook/>
     </main>
     <dialog.ConfirmDialog/>
     <toasts.ToastList/>
     <tooltips.Tooltips/>
   </div>
+}
+
+view Masthead() {
+  <header class="masthead">
+    <h1>"Diners Behind " <span>"the Curtain"</span></h1>
+    <div class="booking">
+      <h2>{play.booking.title()}</h2>
+      <p>{play.booking.tip()}</p>
+    </div>
+  </header>
 }
 
 view Caption() {

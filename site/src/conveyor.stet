@@ -27,6 +27,12 @@ pub live round = if @is_moving or @loaded.is_empty() {
 pub live can_load = play.is_playing and not @is_moving and @loaded.size < belt_length
 pub live can_send = play.is_playing and @round is none and not @loaded.is_empty()
 
+task clear_for_each_puzzle {
+  restart on play.booking
+
+  clear()
+}
+
 pub fn load(dish: Dish) {
   if not @can_load { return }
   @shown = none

@@ -1,4 +1,5 @@
 // One puzzle as it's played: the belts that have gone round, and how it ended.
+import json { Json }
 import ./belt { Row, belt_length, serve }
 import ./habits { Dish, Habit }
 import ./puzzle { Puzzle }
@@ -26,6 +27,10 @@ pub type Game {
 }
   // Appetites are fresh: what came back depends on that belt's plates, and on no earlier belt.
   claim every round in @rounds { round.returned == serve(@puzzle.seating, round.plates) }
+
+pub Round is Json
+pub Outcome is Json
+pub Game is Json
 
 pub fn Game.new(puzzle: Puzzle) -> Game { Game { puzzle } }
 

@@ -1,4 +1,5 @@
 // The player's working answer: cards in some of the seats, and cards that they've crossed out.
+import json { Json }
 import ./habits { Habit }
 
 // `cursor` is the seat that the next card goes to.
@@ -9,9 +10,12 @@ pub type Guess {
 }
   claim @cursor < @seats.size
   // No card is in two seats.
+  // allow(slow-guard): A puzzle has at most five seats.
   claim every later in 0..@seats.size {
     every earlier in 0..later { @seats[earlier] is none or @seats[earlier] != @seats[later] }
   }
+
+pub Guess is Json
 
 pub fn Guess.new(seats: Size) -> Guess {
   require seats >= 1

@@ -1,4 +1,5 @@
 // The dishes, and the habits by which diners choose among them.
+import json { Json }
 
 pub table Dish | label: Str {
   egg          | "egg roll"
@@ -22,6 +23,9 @@ pub table Habit | title: Str | rule: Str {
   monkey        | "Monkey"   | "Takes any plate that arrives right behind a gap."
   pig           | "Pig"      | "Takes the two plates after the first shrimp."
 }
+
+pub Dish is Json
+pub Habit is Json
 
 // All that a diner remembers of the belt that's going by. `Appetite {}` is a fresh one.
 pub data Appetite {

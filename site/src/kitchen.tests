@@ -4,7 +4,7 @@ import ./screen { caption, drawn, load, send }
 with test_tabs
 
 test "a belt goes behind the curtain, and comes back with gaps" {
-  tab = open_tab("/")
+  tab = open_tab("/?night=4")
   expect tab.is_disabled("Send the belt")
   load(tab, "CSPEPC")
   tab.click("Send the belt")
@@ -18,7 +18,7 @@ test "a belt goes behind the curtain, and comes back with gaps" {
 }
 
 test "a belt holds eight plates, which can be taken off again" {
-  tab = open_tab("/")
+  tab = open_tab("/?night=4")
   load(tab, "ESPCESPC")
   expect tab.is_disabled("Add egg roll")
   tab.click("Take off plate 2, salmon")
@@ -28,7 +28,7 @@ test "a belt holds eight plates, which can be taken off again" {
 }
 
 test "the next dish starts a new belt" {
-  tab = open_tab("/")
+  tab = open_tab("/?night=4")
   send(tab, "CCC")
   expect drawn(tab, ".belt") == "..C"
   load(tab, "E")

@@ -7,7 +7,7 @@ with test_tabs
 fn meal(tab: BrowserTab, plate: Int) -> Text { tab.name_of(css(".meals > :nth-child({plate})")) }
 
 test "each belt is written down, with how many seatings are left" {
-  tab = open_tab("/")
+  tab = open_tab("/?night=4")
   expect tab.is_visible("60 ways")
   send(tab, "C")
   send(tab, "SCCEC")
@@ -21,7 +21,7 @@ test "each belt is written down, with how many seatings are left" {
 }
 
 test "a belt's result is held back until it has come round" {
-  tab = open_tab("/")
+  tab = open_tab("/?night=4")
   load(tab, "CCC")
   tab.click("Send the belt")
   expect drawn(tab, "#belt-1 .back") == ""
@@ -30,7 +30,7 @@ test "a belt's result is held back until it has come round" {
 }
 
 test "the player's seating is compared with each belt, plate by plate" {
-  tab = open_tab("/")
+  tab = open_tab("/?night=4")
   send(tab, "CCC")
   tab.click("Owl")
   expect meal(tab, 1) == "Nobody takes the cucumber, but it was eaten"
@@ -44,7 +44,7 @@ test "the player's seating is compared with each belt, plate by plate" {
 }
 
 test "a belt can be loaded again, and costs nothing unless it's changed" {
-  tab = open_tab("/")
+  tab = open_tab("/?night=4")
   send(tab, "CEP")
   tab.click("Load again: belt 1")
   expect drawn(tab, ".belt") == "CEP"

@@ -1,18 +1,38 @@
-// The puzzle that's being played.
-import ./game { Game, Verdict }
-import ./guess { Guess }
+// The puzzle that the address names. Each change to it is saved at once.
+import router
+import storage
+import ./booking { Booking, from_query }
+import ./game { Verdict }
 import ./habits { Dish, Habit }
-import ./nights { nights }
+import ./progress { Progress, Sheet }
 
-pub var game = Game(nights[3].puzzle)
-pub var guess = Guess(nights[3].puzzle.seating.size)
+live saved = storage.slot("diners-behind-the-curtain", Progress {})
+
+// This is fixed as the page opens, so that solving a night doesn't whisk the player to the next.
+var opening_night = @saved.value.next_night()
+
+pub live booking =
+  from_query(query("night"), query("party"), query("deal")) else Booking.night(@opening_night)
+
+live blank_sheet = Sheet(@booking.puzzle())
+live sheet = @saved.value.sheets.get(@booking.key()) else @blank_sheet
+
+pub live game = @sheet.game
+pub live guess = @sheet.guess
 pub live is_playing = @game.outcome == :playing
 
-pub fn send(plates: [Dish]) -> Size { @game.send(plates) }
-pub fn judge() -> Verdict { @game.judge(@guess.seating()) }
-pub fn give_up() { @game.give_up() }
+pub fn send(plates: [Dish]) -> Size { change(it => it.game.send(plates)) }
+pub fn judge() -> Verdict { change(it => it.game.judge(it.guess.seating())) }
+pub fn give_up() { change(it => it.game.give_up()) }
 
-pub fn point_at(seat: Size) { @guess.point_at(seat) }
-pub fn pick(habit: Habit) { @guess.pick(habit) }
-pub fn unseat(habit: Habit) { @guess.unseat(habit) }
-pub fn toggle_crossed_out(habit: Habit) { @guess.toggle_crossed_out(habit) }
+pub fn point_at(seat: Size) { change(it => it.guess.point_at(seat)) }
+pub fn pick(habit: Habit) { change(it => it.guess.pick(habit)) }
+pub fn unseat(habit: Habit) { change(it => it.guess.unseat(habit)) }
+pub fn toggle_crossed_out(habit: Habit) { change(it => it.guess.toggle_crossed_out(habit)) }
+
+fn change<R: Owned>(make_change: pure fn(edit Sheet) -> R) -> R {
+  (key, blank) = (@booking.key(), @blank_sheet)
+  @saved.change(it => make_change(edit it.sheets.get_or_insert(key, blank)))
+}
+
+fn query(name: Str) -> Text { router.query(name) else "" }

@@ -1,4 +1,5 @@
 // A puzzle, and how one is dealt at random.
+import json { Json }
 import random { Rng }
 import ./belt { belt_length, serve }
 import ./habits { Dish, Habit }
@@ -7,6 +8,8 @@ import ./suspects { all_seatings, narrow }
 // `hand` has the cards that the player is offered, and `seating` the hidden diners, upstream first.
 pub data Puzzle { hand: List<Habit>, seating: List<Habit>, par: Int }
   where 1 <= seating.size <= 5 and hand.size <= 9 and seating.all(habit => hand.has(habit))
+
+pub Puzzle is Json
 
 pub table Party | label: Str       | seats: Size | cards: Size {
   three         | "Party of three" | 3           | 6

@@ -4,7 +4,7 @@ import ./screen { seated }
 with test_tabs
 
 test "cards fill the seats in turn, starting from the one that's chosen" {
-  tab = open_tab("/")
+  tab = open_tab("/?night=4")
   tab.click("Seat 2, empty")
   tab.click("Owl")
   tab.click("Cat")
@@ -15,7 +15,7 @@ test "cards fill the seats in turn, starting from the one that's chosen" {
 }
 
 test "seated cards can be swapped, replaced and taken back" {
-  tab = open_tab("/")
+  tab = open_tab("/?night=4")
   for card in ["Cat", "Fox", "Owl", "Cat"] { tab.click(card) }
   expect seated(tab) == ["Owl", "Fox", "Cat"]
   tab.click("Bear")
@@ -26,7 +26,7 @@ test "seated cards can be swapped, replaced and taken back" {
 }
 
 test "a card is never both seated and crossed out" {
-  tab = open_tab("/")
+  tab = open_tab("/?night=4")
   tab.click("Cat")
   tab.click("Cross out Cat")
   expect seated(tab) == ["?", "?", "?"]

@@ -19,15 +19,25 @@ button { touch-action: manipulation }
 
 .page { max-width: 1260px; margin: 0 auto; padding: 0 20px 24px; background: none }
 
-.masthead { display: flex; flex-wrap: wrap; align-items: center; gap: 4px 12px; padding: 12px 0 }
-.masthead h1 { margin-right: auto; color: var(--indigo); font-size: 1.65rem }
+.masthead { display: flex; flex-wrap: wrap; align-items: center; gap: 8px; padding: 8px 0 }
+.masthead h1 { color: var(--indigo); font-size: 1.4rem; line-height: 0.95 }
+.masthead h1 span { display: block; color: var(--red) }
+
+.booking { flex: 1; margin-left: 8px; padding-left: 16px; border-left: 1px solid var(--edge) }
+.booking h2 { font-size: 1.15rem }
+.booking p { color: var(--faint-ink); font-size: 0.875rem }
 
 main { display: grid; grid-template: auto 1fr / minmax(0, 1fr) 400px; align-items: start; gap: 0 24px }
-aside { display: grid; grid-area: 1 / 2 / 3; gap: 16px }
+.notebook { grid-area: 1 / 2 / 3 }
 
 @media (max-width: 1040px) {
   main { display: block }
-  aside { margin-top: 20px }
+  .notebook { margin-top: 20px }
+}
+
+@media (max-width: 800px) {
+  .masthead h1 { margin-right: auto }
+  .booking { flex-basis: 100%; order: 1; margin: 0; padding: 0; border: 0 }
 }
 
 @media (max-width: 600px) {
