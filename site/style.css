@@ -5,5 +5,6 @@
 @import "./styles/cards.css";
 @import "./styles/notebook.css";
 @import "./styles/ending.css";
+@import "./styles/dialogs.css";
 
 @palette { color: #c23b22 }

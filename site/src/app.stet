@@ -1,3 +1,4 @@
+import icons { Icon }
 import widgets/dialog
 import widgets/toasts
 import widgets/tooltips
@@ -6,10 +7,13 @@ import ./cards { Hand }
 import ./conveyor
 import ./ending { Ending }
 import ./kitchen { Kitchen }
+import ./menu { Menu }
 import ./notebook { Notebook }
 import ./play
 import ./stage { Stage }
 import ./words
+
+var shows_menu = false
 
 view Page() {
   <div class="page light">
@@ -23,6 +27,7 @@ view Page() {
       <Hand/>
       <Notebook/>
     </main>
+    if @shows_menu { <Menu on.close={@shows_menu = false}/> }
     <dialog.ConfirmDialog/>
     <toasts.ToastList/>
     <tooltips.Tooltips/>
@@ -36,6 +41,7 @@ view Masthead() {
       <h2>{play.booking.title()}</h2>
       <p>{play.booking.tip()}</p>
     </div>
+    <button on.click={@shows_menu = true}><Icon name={icons.calendar_days}/>"Puzzles"</button>
   </header>
 }
 

@@ -1,6 +1,24 @@
 // What takes the kitchen's place once the curtain is up.
 import icons { Icon }
+import widgets/dialog
+import ./booking { Booking, NightNumber }
+import ./conveyor
+import ./menu { seat_walk_ins }
 import ./play
+import ./puzzle { Party }
+
+action start_over() {
+  skip if running
+
+  if await dialog.confirm(
+    "Erase this puzzle's belts and stars?",
+    accept: "Erase",
+    is_destructive: true,
+  ) {
+    conveyor.clear()
+    play.start_over()
+  }
+}
 
 pub view Ending() {
   belts = play.game.belts_used().with_noun("belt", "belts")
@@ -17,7 +35,18 @@ pub view Ending() {
       </h2>
       <p>"Par is {play.game.puzzle.par}."</p>
     </div>
+    <button class="ghost" on.click={start_over()}>"Start over"</button>
+    <WayOn/>
   </div>
+}
+
+view WayOn() {
+  if play.booking is :night(number) and NightNumber.of(number + 1) is some(next) {
+    <a class="button primary" href={Booking.night(next).address()}>"Next night"</a>
+  } else {
+    party = if play.booking is :walk_in(same, _) { same } else { Party.five }
+    <button class="primary" on.click={seat_walk_ins(party)}>"Seat another party"</button>
+  }
 }
 
 pub view Stars(count: Int) {

@@ -1,7 +1,7 @@
 // The puzzle that the address names. Each change to it is saved at once.
 import router
 import storage
-import ./booking { Booking, from_query }
+import ./booking { Booking, NightNumber, from_query }
 import ./game { Verdict }
 import ./habits { Dish, Habit }
 import ./progress { Progress, Sheet }
@@ -21,9 +21,12 @@ pub live game = @sheet.game
 pub live guess = @sheet.guess
 pub live is_playing = @game.outcome == :playing
 
+pub fn stars(night: NightNumber) -> Int { @saved.value.stars(night) }
+
 pub fn send(plates: [Dish]) -> Size { change(it => it.game.send(plates)) }
 pub fn judge() -> Verdict { change(it => it.game.judge(it.guess.seating())) }
 pub fn give_up() { change(it => it.game.give_up()) }
+pub fn start_over() { change(it => it = Sheet(it.game.puzzle)) }
 
 pub fn point_at(seat: Size) { change(it => it.guess.point_at(seat)) }
 pub fn pick(habit: Habit) { change(it => it.guess.pick(habit)) }

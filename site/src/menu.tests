@@ -1,0 +1,57 @@
+import test_tabs { css, open_tab, wait }
+import ./screen { answer, drawn, load, seated, send }
+
+with test_tabs
+
+test "the nights lead one to the next, and then to walk-ins" {
+  set_time_limit(120s)
+  tab = open_tab("/")
+  for index, night in nights {
+    expect tab.is_visible("Night {index + 1}: {night.title}")
+    answer(tab, night.puzzle.seating.map(habit => habit.title))
+    tab.click(if index < 9 { "Next night" } else { "Seat another party" })
+  }
+
+  expect seated(tab) == ["?", "?", "?", "?", "?"]
+}
+
+test "the menu shows each night's stars, until it's started over" {
+  tab = open_tab("/?night=2")
+  for belt in ["E", "S", "P"] { send(tab, belt) }
+  answer(tab, ["Cat", "Owl"])
+  tab.click("Puzzles")
+  expect tab.name_of(css(".nights a:nth-child(2) .stars")) == "2 of 3 stars"
+  expect tab.count(css(".nights .earned")) == 2
+  for button in ["Close", "Start over", "Erase"] { tab.click(button) }
+  expect seated(tab) == ["?", "?"] and tab.count(css(".entry")) == 0
+  tab.click("Puzzles")
+  expect tab.count(css(".nights .earned")) == 0
+}
+
+test "a moving belt stays with its own puzzle" {
+  tab = open_tab("/")
+  load(tab, "ES")
+  tab.click("Send the belt")
+  tab.click("Puzzles")
+  tab.click(css(".nights a:nth-child(3)"))
+  load(tab, "C")
+  wait(4s)
+  expect drawn(tab, ".belt") == "C" and tab.count(css(".entry")) == 0
+  tab.back()
+  expect drawn(tab, ".belt") == "" and drawn(tab, "#belt-1 .back") == "E."
+}
+
+test "a walk-in party's address gives a friend the same diners" {
+  tab = open_tab("/")
+  tab.click("Puzzles")
+  tab.click("Party of four")
+  expect tab.is_visible("1,680 ways")
+  friend = open_tab(tab.address(), browser: "phone")
+  for player in [tab, friend] {
+    player.click("Give up")
+    player.click("Show me")
+  }
+
+  expect tab.count(css(".diner")) == 4
+  expect friend.texts(css(".diner text")) == tab.texts(css(".diner text"))
+}
