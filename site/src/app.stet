@@ -4,6 +4,7 @@ import widgets/toasts
 import widgets/tooltips
 import ./belt { belt_length }
 import ./cards { Hand }
+import ./carrying { CarriedCard }
 import ./conveyor
 import ./ending { Ending }
 import ./kitchen { Kitchen }
@@ -16,7 +17,7 @@ import ./words
 var shows_menu = false
 
 view Page() {
-  <div class="page light">
+  <div class="page light" on.touchmove={if carrying.is_carrying { event.prevent_default() }}>
     <Masthead/>
     <main>
       <section class="restaurant" id="restaurant" aria-label="The restaurant">
@@ -28,6 +29,7 @@ view Page() {
       <Notebook/>
     </main>
     if @shows_menu { <Menu on.close={@shows_menu = false}/> }
+    <CarriedCard/>
     <dialog.ConfirmDialog/>
     <toasts.ToastList/>
     <tooltips.Tooltips/>

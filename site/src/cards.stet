@@ -1,6 +1,7 @@
 // The hand of habit cards.
 import icons { Icon }
 import ./answer { Advice, AnswerButtons }
+import ./carrying
 import ./faces { FaceIcon }
 import ./habits { Habit }
 import ./play
@@ -35,6 +36,7 @@ view Card(habit: Habit) {
       aria-label={habit.title}
       aria-describedby="rule-{habit.name}"
       disabled={not play.is_playing}
+      on.pointerdown={carrying.press(habit, event)}
       on.click={play.pick(habit)}
     >
       <FaceIcon habit={habit}/>

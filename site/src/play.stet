@@ -30,6 +30,7 @@ pub fn start_over() { change(it => it = Sheet(it.game.puzzle)) }
 
 pub fn point_at(seat: Size) { change(it => it.guess.point_at(seat)) }
 pub fn pick(habit: Habit) { change(it => it.guess.pick(habit)) }
+pub fn place(habit: Habit, seat: Size) { change(it => it.guess.place(habit, seat)) }
 pub fn unseat(habit: Habit) { change(it => it.guess.unseat(habit)) }
 pub fn toggle_crossed_out(habit: Habit) { change(it => it.guess.toggle_crossed_out(habit)) }
 

@@ -1,5 +1,6 @@
 // The seats on the curtain, where the player pins their cards.
 import icons { Icon }
+import ./carrying
 import ./faces { FaceIcon }
 import ./habits { Habit }
 import ./play
@@ -11,11 +12,12 @@ pub view Seats() {
 }
 
 view Seat(seat: Size, card: Habit?) {
-  <li class="seat" class.filled={card is not none}>
+  <li class="seat" class.filled={card is not none} class.target={carrying.target == seat}>
     <button
       class="plain pinned"
       aria-label="Seat {seat + 1}, {card?.title else "empty"}"
       aria-pressed={play.guess.cursor == seat}
+      on.pointerdown={if card is some(habit) { carrying.press(habit, event) }}
       on.click={play.point_at(seat)}
     >
       <span class="seat-number">"Seat {seat + 1}"</span>

@@ -52,6 +52,21 @@
   color: white;
 }
 
+.seat.target { scale: 1.07 }
+
+.carried {
+  position: fixed;
+  z-index: 10;
+  width: 72px;
+  padding: 6px;
+  border-radius: 12px;
+  background: var(--card);
+  box-shadow: 0 8px 20px #0006;
+  translate: -50% -60%;
+  rotate: -6deg;
+  pointer-events: none;
+}
+
 @container (max-width: 640px) {
   .pinned { justify-content: center }
   .pinned .rule { display: none }

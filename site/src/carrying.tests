@@ -1,0 +1,38 @@
+import test_tabs { css, open_blank_tab, open_tab, wait }
+import ./screen { seated }
+
+with test_tabs
+
+test "cards can be dragged to seats, and between them" {
+  tab = open_tab("/?night=4")
+  tab.drag("Owl", "Seat 3, empty")
+  tab.drag("Cat", "Seat 2, empty")
+  expect seated(tab) == ["?", "Cat", "Owl"]
+  tab.drag("Seat 3, Owl", "Seat 2, Cat")
+  expect seated(tab) == ["?", "Owl", "Cat"]
+}
+
+test "a card that's put back where it was isn't seated" {
+  tab = open_tab("/?night=4")
+  tab.point_at("Owl", 20.0, 20.0)
+  tab.pointer_down()
+  tab.point_at("Owl", 60.0, 30.0)
+  tab.point_at("Owl", 80.0, 30.0)
+  expect tab.count(css(".carried")) == 1
+  tab.pointer_up()
+  expect seated(tab) == ["?", "?", "?"] and tab.count(css(".carried")) == 0
+}
+
+test "a finger's drag seats the card, unless it's interrupted" {
+  is_interrupted = each(false, true)
+  tab = open_blank_tab()
+  tab.add_touch_screen()
+  tab.visit("/?night=1")
+  tab.finger_down("Cat", 20.0, 20.0)
+  wait(1s)
+  tab.finger_move("Seat 1, empty", 30.0, 30.0)
+  expect tab.count(css(".seat.target")) == 1
+  if is_interrupted { tab.cancel_touch() } else { tab.finger_up() }
+  expect seated(tab) == [if is_interrupted { "?" } else { "Cat" }]
+  expect tab.count(css(".carried")) == 0
+}
