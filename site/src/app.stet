@@ -1,5 +1,6 @@
 import icons { Icon }
 import widgets/dialog
+import widgets/shortcuts
 import widgets/toasts
 import widgets/tooltips
 import ./belt { belt_length }
@@ -7,6 +8,8 @@ import ./cards { Hand }
 import ./carrying { CarriedCard }
 import ./conveyor
 import ./ending { Ending }
+import ./help { Help }
+import ./keys { Shortcut, commands }
 import ./kitchen { Kitchen }
 import ./menu { Menu }
 import ./notebook { Notebook }
@@ -15,9 +18,24 @@ import ./stage { Stage }
 import ./words
 
 var shows_menu = false
+var shows_help = false
+var listener = shortcuts.Listener()
+
+fn run(shortcut: Shortcut) {
+  match shortcut {
+    :load(dish) => conveyor.load(dish)
+    :unload => conveyor.unload_last()
+    :send => conveyor.send_or_hurry()
+    :help => @shows_help = true
+  }
+}
 
 view Page() {
-  <div class="page light" on.touchmove={if carrying.is_carrying { event.prevent_default() }}>
+  <div
+    class="page light"
+    on.keydown={if @listener.press(event, commands) is some(shortcut) { run(shortcut) }}
+    on.touchmove={if carrying.is_carrying { event.prevent_default() }}
+  >
     <Masthead/>
     <main>
       <section class="restaurant" id="restaurant" aria-label="The restaurant">
@@ -29,6 +47,7 @@ view Page() {
       <Notebook/>
     </main>
     if @shows_menu { <Menu on.close={@shows_menu = false}/> }
+    if @shows_help { <Help on.close={@shows_help = false}/> }
     <CarriedCard/>
     <dialog.ConfirmDialog/>
     <toasts.ToastList/>
@@ -44,6 +63,9 @@ view Masthead() {
       <p>{play.booking.tip()}</p>
     </div>
     <button on.click={@shows_menu = true}><Icon name={icons.calendar_days}/>"Puzzles"</button>
+    <button aria-label="How to play" on.click={@shows_help = true}>
+      <Icon name={icons.book_open}/><span class="wide-only">"How to play"</span>
+    </button>
   </header>
 }
 

@@ -43,6 +43,10 @@ pub fn unload(slot: Size) {
   if slot < @loaded.size { _ = @loaded.remove(slot) }
 }
 
+pub fn unload_last() {
+  if not @is_moving { _ = @loaded.pop() }
+}
+
 pub fn clear() {
   run.stop()
   @shown = none

@@ -85,7 +85,7 @@ view EntryButton(index: Size, round: Round) {
   }
 }
 
-view Strip(title: Str, kind: Literal, row: [Dish?]) {
+pub view Strip(title: Str, kind: Literal, row: [Dish?]) {
   <div class="strip" role="img" aria-label="{title}: {words.describe_row(row)}">
     <span>{title}</span>
     <div class={kind}>
@@ -109,7 +109,7 @@ view Findings(round: Round, seating: [Habit], suspects: Int) {
 }
 
 // Who in this seating would eat each plate, with a mark wherever that isn't what happened.
-view Meals(title: Str, round: Round, seating: [Habit]) {
+pub view Meals(title: Str, round: Round, seating: [Habit]) {
   <div class="strip">
     <span>{title}</span>
     <div class="meals">

@@ -26,7 +26,9 @@ pub fn caption(tab: BrowserTab) -> Text { tab.texts(css(".caption")).join("") }
 
 pub fn seated(tab: BrowserTab) -> List<Text> { tab.texts(css(".seat strong, .seat .unknown")) }
 
+// This picks the cards by keyboard. A click could begin a drag, which needs the slower real
+// browser.
 pub fn answer(tab: BrowserTab, cards: [Str]) {
-  for card in cards { tab.click(card) }
+  for card in cards { tab.press_in(card, "enter") }
   tab.click("Lift the curtain")
 }

@@ -21,3 +21,7 @@
 .nights a:is(:hover, [aria-current]) { box-shadow: 0 0 0 2px var(--indigo) }
 .nights small { display: block; color: var(--faint-ink) }
 .night-number { color: var(--red); font: 700 1.6rem var(--font-heading); text-align: center }
+
+.examples { display: grid; grid-template-columns: repeat(auto-fit, minmax(15rem, 1fr)); gap: 8px }
+.example { padding: 8px 12px; border-radius: 10px; background: var(--card); box-shadow: 0 0 0 1px var(--edge) }
+.example .strip > div { grid-template-columns: repeat(4, 44px) }

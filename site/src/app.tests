@@ -1,0 +1,46 @@
+import test_tabs { css, open_tab }
+import ./screen { drawn, load, send }
+
+with test_tabs
+
+test "a belt can be loaded and sent from the keyboard" {
+  tab = open_tab("/")
+  for key in ["s", "backspace", "1", "2", "2", "backspace", "3", "4", "s", "1", "s"] {
+    tab.press(key)
+  }
+
+  expect drawn(tab, ".belt") == "E.PC"
+}
+
+test "the help shows why the order matters" {
+  tab = open_tab("/")
+  tab.click("How to play")
+  third_meals =
+    [1, 2].map(at => tab.name_of(css(".example:nth-child({at}) .meals > :nth-child(3)")))
+  expect third_meals == ["Fox takes the cucumber", "Nobody takes the cucumber"]
+  tab.press("escape")
+  expect tab.count(css(".example")) == 0
+}
+
+test "with reduced motion, a belt comes back at once" {
+  tab = open_tab("/")
+  tab.set_reduced_motion(true)
+  load(tab, "ES")
+  tab.click("Send the belt")
+  expect drawn(tab, "#belt-1 .back") == "E."
+}
+
+test "the largest puzzle fits a phone" {
+  tab = open_tab("/?night=10")
+  tab.resize(360, 740)
+  send(tab, "ESPCCPSE")
+  for card in ["Monkey", "Rabbit", "Panda"] { tab.click(card) }
+  expect not tab.overflows_horizontally(css("html"))
+}
+
+test "no run of random clicks breaks the page" {
+  set_time_limit(120s)
+  tab = open_tab(each("/", "/?night=2", "/?party=three&deal=7"))
+  tab.set_frame_rate(4)
+  tab.run_random_steps(150)
+}

@@ -1,0 +1,58 @@
+// How to play.
+import widgets/dialog
+import widgets/shortcuts
+import ./belt { belt_length, serve }
+import ./game { Round, wrong_seating_cost }
+import ./habits { Dish, Habit }
+import ./keys { commands }
+import ./notebook { Meals, Strip }
+import ./words
+
+pub view Help(on.close) {
+  <dialog.Dialog class="sheet-of-paper" aria-label="How to play" on.close={on.close()}>
+    <header>
+      <h2>"How to play"</h2>
+      <button class="ghost" on.click={on.close()}>"Close"</button>
+    </header>
+    <p>
+      "You're the cook, and you can't see your customers. Send up to {belt_length} plates behind "
+      "the curtain, and work out from the gaps who sits where."
+    </p>
+    <ul>
+      <li>"The leftmost plate goes first, and passes seat 1 first."</li>
+      <li>"Diners see only the plates that reach them, and that includes those they eat."</li>
+      <li>"Nobody but the Monkey notices a gap, and he ignores his own."</li>
+      <li>"Everyone starts each belt hungry, and remembers nothing of the last."</li>
+    </ul>
+    <h2>"The order matters"</h2>
+    <p>"The Cat takes every salmon, and the Fox takes whatever follows an egg roll."</p>
+    <div class="examples">
+      <Example seating={[Habit.cat, Habit.fox]}/>
+      <Example seating={[Habit.fox, Habit.cat]}/>
+    </div>
+    <h2>"Scoring"</h2>
+    <p>
+      "Stay within par for three stars, or within two more belts for two. A wrong seating is "
+      "answered with a belt that disproves it, which counts as {wrong_seating_cost}. Trying cards "
+      "against your notebook is free."
+    </p>
+    <details class="wide-only">
+      <summary>"Keys"</summary>
+      <shortcuts.Sheet commands={commands}/>
+    </details>
+  </dialog.Dialog>
+}
+
+view Example(seating: [Habit]) {
+  plates: List<Dish> = [:egg, :salmon, :cucumber, :shrimp]
+
+  <div class="example">
+    <strong>{words.describe_seating(seating)}</strong>
+    <Strip title="Sent" kind="sent" row={plates.map(dish => some(dish))}/>
+    <Meals
+      title="Who"
+      round={Round { plates, returned: serve(seating, plates) }}
+      seating={seating}
+    />
+  </div>
+}
