@@ -57,7 +57,7 @@ pub view Advice() {
   seating = play.guess.seating()
 
   if not play.guess.is_complete() {
-    "Pick a card for seat {play.guess.cursor + 1}, or choose another seat on the curtain."
+    "Pick a card for seat {play.guess.cursor + 1}, or drag one onto the curtain."
   } else if conveyor.is_moving {
     "Wait for the belt to come back."
   } else if play.game.rounds.find_where(round => not round.fits(seating)) is some(index) {

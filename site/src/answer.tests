@@ -53,9 +53,12 @@ test "giving up asks first, and earns no stars" {
   tab = open_tab("/?night=4")
   tab.click("Give up")
   tab.click("Keep cooking")
+  expect tab.is_visible("Cross out Cat")
   expect tab.count(css(".diner")) == 0
   tab.click("Give up")
   tab.click("Show me")
+  expect not tab.is_visible("Cross out Cat")
+  expect tab.is_visible("No belt was sent, so everyone went home hungry.")
   expect caption(tab) == "Behind the curtain: Mouse, Bear, Fox."
   expect tab.count(css(".ending .earned")) == 0
 }

@@ -46,15 +46,18 @@ view Card(habit: Habit) {
         <span class="rule" id="rule-{habit.name}">{habit.rule}</span>
       </span>
     </button>
-    <button
-      class="plain cross-out"
-      aria-label="Cross out {habit.title}"
-      aria-pressed={is_crossed_out}
-      data-tip="Cross out, as a note to yourself"
-      hidden={not play.is_playing}
-      on.click={play.toggle_crossed_out(habit)}
-    >
-      <Icon name={icons.ban}/>
-    </button>
+    if play.is_playing { <CrossOut habit={habit} is_crossed_out={is_crossed_out}/> }
   </li>
+}
+
+view CrossOut(habit: Habit, is_crossed_out: Bool) {
+  <button
+    class="plain cross-out"
+    aria-label="Cross out {habit.title}"
+    aria-pressed={is_crossed_out}
+    data-tip="Cross out, as a note to yourself"
+    on.click={play.toggle_crossed_out(habit)}
+  >
+    <Icon name={icons.ban}/>
+  </button>
 }

@@ -20,7 +20,9 @@ pub view Notebook() {
         " · par {play.game.puzzle.par}"
       </p>
     </header>
-    if play.game.rounds.is_empty() { <BlankPage suspects={@suspects[0]}/> }
+    if play.game.rounds.is_empty() {
+      if play.is_playing { <BlankPage suspects={@suspects[0]}/> } else { <p class="blank-page">"No belt was sent, so everyone went home hungry."</p> }
+    }
     <ol reversed>
       for index in reverse 0..play.game.rounds.size {
         <Entry index={index} round={play.game.rounds[index]} suspects={@suspects[index + 1]}/>
@@ -52,7 +54,7 @@ view Entry(index: Size, round: Round, suspects: Int) {
       </p>
     }
     <Strip title="Sent" kind="sent" row={round.plates.map(dish => some(dish))}/>
-    if conveyor.is_moving and conveyor.shown == index {
+    if play.is_playing and conveyor.is_moving and conveyor.shown == index {
       <p class="on-its-way">"On its way round…"</p>
     } else {
       <Strip title="Back" kind="back" row={round.returned}/>

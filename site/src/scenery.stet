@@ -59,7 +59,20 @@ pub view Counter(moved: F64) {
   />
 }
 
-// A noren with a panel for each seat.
+// A teapot, two cups, a bottle of soy sauce and a dish of wasabi.
+pub view Condiments() {
+  <g transform="translate(400 284)" stroke="#3d2b20" stroke-width="1.2" stroke-linejoin="round">
+    <path d="M-86-24c0-18 28-18 28 0" fill="none" stroke-width="2.5"/>
+    <path d="M-84 0c-14-8-8-28 12-28q14 0 19 12l9-8l4 2q-6 20-20 22z" fill="#55705f"/>
+    <path d="M-32-17h15l-2 17h-11zM-10-17h15l-2 17h-11z" fill="#f3ead8"/>
+    <path d="M34 0q-4-10 6-27h8q10 17 6 27z" fill="#46261a"/>
+    <path d="M38-26v-4l-5-4h17v8z" fill="#e8482f"/>
+    <path d="M73-6q0-8 9-13q8 6 7 13z" fill="#9ccb5d"/>
+    <path d="M66-7h30l-6 7h-18z" fill="#f3ead8"/>
+  </g>
+}
+
+// A noren with a panel for each seat. A lone seat gets a spare panel on either side.
 pub view Curtain(seats: Int, is_lifted: Bool) {
   <defs>
     <pattern id="waves" y="200" width="40" height="20" patternUnits="userSpaceOnUse">
@@ -76,11 +89,12 @@ pub view Curtain(seats: Int, is_lifted: Bool) {
     </linearGradient>
   </defs>
 
-  width = track.curtain_width / F64(seats)
+  panels = if seats == 1 { 3 } else { seats }
+  width = track.curtain_width / F64(panels)
 
   <g class="curtain" class.lifted={is_lifted}>
-    for seat in 0..seats {
-      x = track.curtain_left + width * F64(seat)
+    for panel in 0..panels {
+      x = track.curtain_left + width * F64(panel)
       <rect
         x={x}
         y="16"

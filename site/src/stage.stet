@@ -5,7 +5,7 @@ import ./diners { Diners }
 import ./game { Round }
 import ./habits { Dish }
 import ./play
-import ./scenery { Counter, Curtain, Room }
+import ./scenery { Condiments, Counter, Curtain, Room }
 import ./seats { Seats }
 import ./sushi { Gap, Plate }
 import ./track
@@ -23,9 +23,9 @@ pub view Stage() {
     >
       <Room/>
       <Counter moved={conveyor.moved}/>
-      if not play.is_playing { <Diners seating={seating}/> }
+      if play.is_playing { <Condiments/> } else { <Diners seating={seating}/> }
       <g class="belt">
-        if conveyor.round is some(round) { <SentPlates round={round}/> } else { <LoadedPlates/> }
+        if conveyor.round is some(round) { <SentPlates round={round}/> } else if play.is_playing { <LoadedPlates/> }
       </g>
       <Curtain seats={seating.size} is_lifted={not play.is_playing}/>
     </svg>

@@ -3,14 +3,13 @@
 .hand header div { flex: 1 1 16rem }
 .hand header p { color: var(--faint-ink); font-size: 0.875rem }
 .hand ul { display: grid; grid-template-columns: repeat(3, 1fr); gap: 8px; margin: 0; padding: 0; list-style: none }
-.lift { height: 42px }
-.lift:enabled { background: var(--indigo); color: white }
+.lift { height: 42px; background: var(--indigo); color: white }
 .lift:enabled:hover { background: #32529a }
 
 .face-icon { display: block; height: auto }
 .rule { display: block; color: var(--faint-ink); font-size: 0.8125rem; font-weight: 400; line-height: 1.25 }
 
-.habit { position: relative; margin: 0; border-radius: 10px; background: var(--card); box-shadow: 0 0 0 1px var(--edge) }
+.habit { position: relative; margin: 0; border-radius: 10px; background: var(--rice); box-shadow: 0 0 0 1px var(--edge) }
 .habit.seated { box-shadow: 0 0 0 2px var(--indigo) }
 .habit.crossed-out { background: none }
 .crossed-out .face-icon { filter: grayscale(1); opacity: 0.4 }
@@ -47,7 +46,11 @@
 .cross-out:hover, .cross-out[aria-pressed="true"] { background: none; color: var(--red) }
 
 @media (max-width: 600px) {
+  .hand header div { flex-basis: 100% }
+  .hand header p { font-size: 0.8rem }
+  .lift { flex: 1 }
   .hand ul { grid-template-columns: 1fr 1fr }
   .habit-body { grid-template-columns: 36px 1fr; gap: 5px; padding: 6px 4px }
   .rule { font-size: 0.75rem }
+  .seat-badge { margin-left: 3px; padding-inline: 4px; font-size: 0.625rem }
 }

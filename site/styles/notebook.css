@@ -5,7 +5,7 @@
 .blank-page { margin-top: 8px; padding: 16px; border: 2px dashed var(--edge); border-radius: 12px }
 .blank-page ol { display: grid; gap: 8px; margin: 10px 0 0; padding-left: 20px }
 
-.entry { margin: 0; padding: 4px 12px 8px; border-radius: 10px; background: var(--card); box-shadow: 0 0 0 1px var(--edge) }
+.entry { margin: 0; padding: 4px 12px 8px; border-radius: 10px; background: var(--rice); box-shadow: 0 0 0 1px var(--edge) }
 .entry.current { box-shadow: 0 0 0 2px var(--gold) }
 .entry h3 { font-size: 1rem }
 .entry footer { margin-top: 4px; color: var(--faint-ink); font-size: 0.8125rem }

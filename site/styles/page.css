@@ -1,6 +1,6 @@
 :root {
   --paper: #f6eedd;
-  --card: #fffcf4;
+  --rice: #fffcf4;
   --edge: #dfd0b2;
   --ink: #2d231d;
   --faint-ink: #6f6151;
@@ -22,7 +22,7 @@ button { touch-action: manipulation }
 .masthead { display: flex; flex-wrap: wrap; align-items: center; gap: 8px; padding: 8px 0 }
 .masthead h1 { color: var(--indigo); font-size: 1.4rem; line-height: 0.95 }
 .masthead h1 span { display: block; color: var(--red) }
-.masthead button, .sheet-of-paper .row button { background: var(--card); box-shadow: 0 0 0 1px var(--edge) }
+.masthead button, .sheet-of-paper .row button { background: var(--rice); box-shadow: 0 0 0 1px var(--edge) }
 .masthead button:hover, .sheet-of-paper .row button:hover { background: #f0e0bd }
 
 .booking { flex: 1; margin-left: 8px; padding-left: 16px; border-left: 1px solid var(--edge) }

@@ -1,7 +1,7 @@
 .restaurant {
   overflow: hidden;
   border-radius: 14px;
-  background: var(--card);
+  background: var(--rice);
   box-shadow: 0 0 0 1px var(--edge), 0 8px 20px -12px #35231f88;
 }
 

@@ -30,7 +30,7 @@
   white-space: normal;
 }
 
-.filled .pinned { border: 2px solid var(--card); background: var(--card); color: var(--ink) }
+.filled .pinned { border: 2px solid var(--rice); background: var(--rice); color: var(--ink) }
 .pinned[aria-pressed="true"] { border: 2px solid var(--gold); box-shadow: 0 0 0 2px var(--gold), 0 0 18px #f2b63288 }
 .pinned .face-icon { flex: none; width: 7.4cqw }
 .pinned strong { font-size: max(1.8cqw, 10px) }
@@ -60,7 +60,7 @@
   width: 72px;
   padding: 6px;
   border-radius: 12px;
-  background: var(--card);
+  background: var(--rice);
   box-shadow: 0 8px 20px #0006;
   translate: -50% -60%;
   rotate: -6deg;
