@@ -3,7 +3,7 @@ import json { Json }
 import ./belt { Row, belt_length, serve }
 import ./habits { Dish, Habit }
 import ./puzzle { Puzzle }
-import ./suspects { all_seatings, narrow }
+import ./suspects { Clue, count_suspects }
 import ./verdict { telling_belt }
 
 // A wrong seating earns a belt of evidence. If that cost only one, guessing would beat cooking.
@@ -32,7 +32,7 @@ pub Round is Json
 pub Outcome is Json
 pub Game is Json
 
-pub fn Game.new(puzzle: Puzzle) -> Game { Game { puzzle } }
+pub fn Game.new(take puzzle: Puzzle) -> Game { Game { puzzle } }
 
 // Sends a belt round, and returns its place in `rounds`. One that was sent before isn't counted
 // again, since it can only come back the same.
@@ -94,12 +94,8 @@ pub fn Game.stars(self) -> Int {
 
 // How many seatings fit the evidence before any belt, and then after each one.
 pub fn Game.suspect_counts(self) -> List<Int> {
-  var seatings = all_seatings(@puzzle.hand, @puzzle.seating.size)
-  var counts: List<Int> = [seatings.size]
-  for round in @rounds {
-    narrow(edit seatings, round.plates, round.returned)
-    counts.push(seatings.size)
-  }
-
-  counts
+  clues = @rounds.map(round => Clue(round.plates, round.returned))
+  List.filled_by(clues.size + 1, sent => {
+    count_suspects(@puzzle.hand, @puzzle.seating.size, clues[..sent])
+  })
 }

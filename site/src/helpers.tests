@@ -1,6 +1,6 @@
 // Tests spell a belt with a letter for each plate: Egg, Salmon, shrimP and Cucumber. A gap is a
 // dot.
-import ./habits { Dish }
+import ./habits { Dish, Habit }
 
 table letter(place: Dish?) -> Str {
   some(:egg)      => "E"
@@ -17,3 +17,15 @@ pub fn plates_of(letters: Str) -> List<Dish> {
 }
 
 pub fn spell(row: [Dish?]) -> Text { row.map(place => letter(place)).join("") }
+
+// Every way to fill this many seats from the hand, with no card used twice.
+pub fn all_seatings(hand: [Habit], seats: Size) -> List<List<Habit>> {
+  var seatings = List.filled(1, List<Habit>())
+  for _ in 0..seats {
+    seatings = seatings.flat_map(start => {
+      hand.filter(habit => not start.has(habit)).map(habit => start + [habit])
+    })
+  }
+
+  seatings
+}

@@ -21,7 +21,11 @@ pub view Notebook() {
       </p>
     </header>
     if play.game.rounds.is_empty() {
-      if play.is_playing { <BlankPage suspects={@suspects[0]}/> } else { <p class="blank-page">"No belt was sent, so everyone went home hungry."</p> }
+      if play.is_playing {
+        <BlankPage suspects={@suspects[0]}/>
+      } else {
+        <p class="blank-page">"No belt was sent, so everyone went home hungry."</p>
+      }
     }
     <ol reversed>
       for index in reverse 0..play.game.rounds.size {

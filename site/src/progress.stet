@@ -9,7 +9,7 @@ import ./puzzle { Puzzle }
 pub data Sheet { game: Game, guess: Guess }
 pub Sheet is Json
 
-pub fn Sheet.new(puzzle: Puzzle) -> Sheet {
+pub fn Sheet.new(take puzzle: Puzzle) -> Sheet {
   Sheet { game: Game(puzzle), guess: Guess(puzzle.seating.size) }
 }
 

@@ -3,7 +3,7 @@ import json { Json }
 import random { Rng }
 import ./belt { belt_length, serve }
 import ./habits { Dish, Habit }
-import ./suspects { all_seatings, narrow }
+import ./suspects { Clue, count_suspects }
 
 // `hand` has the cards that the player is offered, and `seating` the hidden diners, upstream first.
 pub data Puzzle { hand: List<Habit>, seating: List<Habit>, par: Int }
@@ -37,15 +37,11 @@ pub fn deal(party: Party, number: Int) -> Puzzle {
 
 // Whether a par's worth of random belts rules out every seating but the real one.
 fn passes_trial(puzzle: Puzzle, edit rng: Rng) -> Bool {
-  var seatings = all_seatings(puzzle.hand, puzzle.seating.size)
-  for _ in 0..puzzle.par {
-    plates = random_belt(edit rng)
-    narrow(edit seatings, plates, serve(puzzle.seating, plates))
-  }
-
-  seatings.size == 1
+  belts = List.filled_by(puzzle.par, _ => random_belt(edit rng))
+  clues = belts.map(plates => Clue(plates, serve(puzzle.seating, plates)))
+  count_suspects(puzzle.hand, puzzle.seating.size, clues) == 1
 }
 
-fn random_belt(edit rng: Rng) -> List<Dish> {
+pub fn random_belt(edit rng: Rng) -> List<Dish> {
   List.filled_by(belt_length, _ => Dish.all[rng.below(Dish.all.size)])
 }

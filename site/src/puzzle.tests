@@ -1,3 +1,4 @@
+import ./helpers { all_seatings }
 import ./nights { nights }
 
 // Plays without peeking. It thinks up some belts, and sends the one with the most possible
@@ -9,7 +10,8 @@ fn belts_to_solve(puzzle: Puzzle) -> Int {
     ideas = List.filled_by(40, _ => random_belt(edit rng))
     best = ideas.max_by(plates => Set.of(sample.map(seating => serve(seating, plates))).size)
       else panic("there are ideas")
-    narrow(edit seatings, best, serve(puzzle.seating, best))
+    returned = serve(puzzle.seating, best)
+    seatings.retain(seating => serve(seating, best) == returned)
     sent += 1
   }
 
