@@ -26,21 +26,42 @@ pub fn pass_diner(habit: Habit, row: [Dish?]) -> Row {
   left
 }
 
-// What comes back when these plates pass these diners, of whom the first is furthest upstream.
-pub fn serve(seating: [Habit], plates: [Dish]) -> Row {
-  // Each plate comes back in its own place or not at all, so the plates keep their order.
-  claim result.size == plates.size
-  claim every at in 0..plates.size { result[at] is none or result[at] == plates[at] }
+// The belt as it reaches each seat, upstream first, and then as it comes back.
+fn journey(seating: [Habit], plates: [Dish]) -> List<Row> {
+  var rows: List<Row> = [plates.map(dish => some(dish))]
+  for seat, habit in seating {
+    invariant rows.size == seat + 1 and every row in rows { is_left_of(plates, row) }
+    invariant every at in 0..plates.size { rows[0][at] is not none }
+    invariant every later in 0..rows.size {
+      every earlier in 0..later {
+        every at in 0..plates.size {
+          if rows[earlier][at] is none { rows[later][at] is none }
+        }
+      }
+    }
 
-  last = seating.last() else return plates.map(dish => some(dish))
-  pass_diner(last, serve(seating[..seating.size - 1], plates))
+    rows.push(pass_diner(habit, rows[seat]))
+  }
+
+  rows
+}
+
+// Each plate is in its own place or is gone, so the plates keep their order.
+spec fn is_left_of(plates: [Dish], row: [Dish?]) -> Bool {
+  row.size == plates.size
+    and every at in 0..plates.size { row[at] is none or row[at] == plates[at] }
+}
+
+// What comes back when these plates pass these diners.
+pub fn serve(seating: [Habit], plates: [Dish]) -> Row {
+  claim is_left_of(plates, result)
+
+  journey(seating, plates)[seating.size]
 }
 
 // A diner ate a plate if it reached their seat and went no further.
-spec fn ate(seating: [Habit], plates: [Dish], seat: Int, at: Int) -> Bool {
-  require 0 <= seat < seating.size and 0 <= at < plates.size
-
-  serve(seating[..seat], plates)[at] is not none and serve(seating[..seat + 1], plates)[at] is none
+spec fn ate(rows: [Row], seat: Int, at: Int) -> Bool {
+  rows[seat][at] is not none and rows[seat + 1][at] is none
 }
 
 // The seat of the diner who eats the plate at this place, or none if it comes back.
@@ -50,10 +71,10 @@ pub fn eater(seating: [Habit], plates: [Dish], at: Size) -> Size? {
   // Every missing plate was eaten by exactly one diner, and nobody ate a plate that came back.
   claim (result is none) == (serve(seating, plates)[at] is not none)
   claim if result is some(seat) { seat < seating.size }
-  claim every seat in 0..seating.size { ate(seating, plates, seat, at) == (result == seat) }
+  claim every seat in 0..seating.size {
+    ate(journey(seating, plates), seat, at) == (result == seat)
+  }
 
-  if seating.is_empty() { return none }
-  last = seating.size - 1
-  if eater(seating[..last], plates, at) is some(upstream) { return upstream }
-  if serve(seating, plates)[at] is none { last } else { none }
+  rows = journey(seating, plates)
+  rows[1..].find_where(row => row[at] is none)
 }

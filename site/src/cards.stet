@@ -46,7 +46,9 @@ view Card(habit: Habit) {
         <span class="rule" id="rule-{habit.name}">{habit.rule}</span>
       </span>
     </button>
-    if play.is_playing { <CrossOut habit={habit} is_crossed_out={is_crossed_out}/> }
+    if play.is_playing {
+      <CrossOut habit={habit} is_crossed_out={is_crossed_out}/>
+    }
   </li>
 }
 

@@ -23,7 +23,9 @@ pub view Help(on.close) {
       <li>"Diners see only the plates that reach them, and that includes those they eat."</li>
       <li>"Nobody but the Monkey notices a gap, and he ignores his own."</li>
       <li>"Everyone starts each belt hungry, and remembers nothing of the last."</li>
-      <li>"A card goes to the glowing seat. To swap two, click one's seat and the other's card."</li>
+      <li>
+        "A card goes to the glowing seat. To swap two, click one's seat and the other's card."
+      </li>
     </ul>
     <h2>"The order matters"</h2>
     <p>"The Cat takes every salmon, and the Fox takes whatever follows an egg roll."</p>

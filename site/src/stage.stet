@@ -25,7 +25,11 @@ pub view Stage() {
       <Counter moved={conveyor.moved}/>
       if play.is_playing { <Condiments/> } else { <Diners seating={seating}/> }
       <g class="belt">
-        if conveyor.round is some(round) { <SentPlates round={round}/> } else if play.is_playing { <LoadedPlates/> }
+        if conveyor.round is some(round) {
+          <SentPlates round={round}/>
+        } else if play.is_playing {
+          <LoadedPlates/>
+        }
       </g>
       <Curtain seats={seating.size} is_lifted={not play.is_playing}/>
     </svg>
