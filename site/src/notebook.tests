@@ -54,3 +54,21 @@ test "a belt can be loaded again, and costs nothing unless it's changed" {
   send(tab, "S")
   expect drawn(tab, "#belt-2 .sent") == "CEPS"
 }
+
+test "each belt's count takes in the belts before it" {
+  // On night 2, the salmon shows that the cat is there, and the cucumbers that the owl is too.
+  tab = open_tab("/?night=2")
+  for belt in ["S", "CCC", "SCCC"] { send(tab, belt) }
+  expect tab.texts(css(".suspects"))
+    == ["Only 1 seating is left", "2 seatings are left", "4 seatings are left"]
+}
+
+test "once the curtain is up, the real diners take the place of the player's" {
+  tab = open_tab("/?night=4")
+  send(tab, "SC")
+  for button in ["Cat", "Give up", "Show me"] { tab.click(button) }
+  expect [meal(tab, 1), meal(tab, 2)] == ["Mouse takes the salmon", "Bear takes the cucumber"]
+  expect tab.texts(css(".seated strong")) == ["Fox", "Bear", "Mouse"]
+  expect tab.texts(css(".seat-badge")) == ["Seat 3", "Seat 2", "Seat 1"]
+  expect tab.texts(css(".ending h2, .ending p")) == ["You gave up after 1 belt.", "Par is 2."]
+}
