@@ -1,7 +1,20 @@
 // Steps and questions that the page tests share.
-import test_tabs { BrowserTab, css, wait }
+import json
+import test_tabs { BrowserTab, css, open_blank_tab }
 import ./helpers { plates_of, spell }
 import ./habits { Dish }
+import ./progress { Sheet }
+import ./puzzle { Puzzle }
+
+pub const storage_key = "diners-behind-the-curtain"
+
+// Opens the page on a puzzle of the test's own, which is saved in the first night's place.
+pub fn open_puzzle(puzzle: Puzzle, browser: Str) -> BrowserTab {
+  tab = open_blank_tab(browser: browser)
+  tab.store(:local, storage_key, `{"sheets":{"night 1":` + json.encode(Sheet(puzzle)) + `}}`)
+  tab.visit("/?night=1")
+  tab
+}
 
 pub fn load(tab: BrowserTab, letters: Str) {
   for dish in plates_of(letters) { tab.click("Add {dish.label}") }
@@ -31,4 +44,9 @@ pub fn seated(tab: BrowserTab) -> List<Text> { tab.texts(css(".seat strong, .sea
 pub fn answer(tab: BrowserTab, cards: [Str]) {
   for card in cards { tab.press_in(card, "enter") }
   tab.click("Lift the curtain")
+}
+
+pub fn give_up(tab: BrowserTab) {
+  tab.click("Give up")
+  tab.click("Show me")
 }
