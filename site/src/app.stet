@@ -9,13 +9,20 @@ import ./carrying { CarriedCard }
 import ./conveyor
 import ./ending { Ending }
 import ./help { Help }
-import ./keys { Shortcut, commands }
+import ./keys { Shortcut }
 import ./kitchen { Kitchen }
 import ./menu { Menu }
 import ./notebook { Notebook }
 import ./play
 import ./stage { Stage }
 import ./words
+
+// Nothing on the page saves except by changing the sheet of the puzzle that's open.
+claim never uses Storage.set except [play.change]
+
+// Neither of these can be taken back, so the player is asked first.
+claim before play.start_over() { dialog.confirm returned true }
+claim before play.give_up() { dialog.confirm returned true }
 
 var shows_menu = false
 var shows_help = false
@@ -33,7 +40,7 @@ fn run(shortcut: Shortcut) {
 view Page() {
   <div
     class="page light"
-    on.keydown={if @listener.press(event, commands) is some(shortcut) { run(shortcut) }}
+    on.keydown={if @listener.press(event, keys.commands) is some(shortcut) { run(shortcut) }}
     on.touchmove={if carrying.is_carrying { event.prevent_default() }}
   >
     <Masthead/>

@@ -26,6 +26,10 @@ pub fn Booking.key(self) -> Text {
   }
 }
 
+pub proof fn keys_differ(one: Booking, other: Booking) {
+  claim (one.key() == other.key()) == (one == other)
+}
+
 pub fn Booking.puzzle(self) -> Puzzle {
   match self {
     :night(number) => nights[number - 1].puzzle

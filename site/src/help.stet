@@ -4,7 +4,7 @@ import widgets/shortcuts
 import ./belt { belt_length, serve }
 import ./game { Round, wrong_seating_cost }
 import ./habits { Dish, Habit }
-import ./keys { commands }
+import ./keys
 import ./notebook { Meals, Strip }
 import ./words
 
@@ -41,7 +41,7 @@ pub view Help(on.close) {
     </p>
     <details class="wide-only">
       <summary>"Keys"</summary>
-      <shortcuts.Sheet commands={commands}/>
+      <shortcuts.Sheet commands={keys.commands}/>
     </details>
   </dialog.Dialog>
 }

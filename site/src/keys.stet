@@ -4,7 +4,7 @@ import ./habits { Dish }
 
 pub type Shortcut = load(Dish) | unload | send | help
 
-pub const commands: List<Command<Shortcut>> = [
+pub live commands: List<Command<Shortcut>> = [
   Command { id: :load(:egg), label: "Add egg roll", keys: "1" },
   Command { id: :load(:salmon), label: "Add salmon", keys: "2" },
   Command { id: :load(:shrimp), label: "Add shrimp", keys: "3" },

@@ -15,7 +15,7 @@ pub live booking =
   from_query(query("night"), query("party"), query("deal")) else Booking.night(@opening_night)
 
 live blank_sheet = Sheet(@booking.puzzle())
-live sheet = @saved.value.sheets.get(@booking.key()) else @blank_sheet
+live sheet = @saved.value.sheet(@booking) else @blank_sheet
 
 pub live game = @sheet.game
 pub live guess = @sheet.guess
@@ -35,8 +35,8 @@ pub fn unseat(habit: Habit) { change(it => it.guess.unseat(habit)) }
 pub fn toggle_crossed_out(habit: Habit) { change(it => it.guess.toggle_crossed_out(habit)) }
 
 fn change<R: Owned>(make_change: pure fn(edit Sheet) -> R) -> R {
-  (key, blank) = (@booking.key(), @blank_sheet)
-  @saved.change(it => make_change(edit it.sheets.get_or_insert(key, blank)))
+  (open, blank) = (@booking, @blank_sheet)
+  @saved.change(it => it.change(open, blank, make_change))
 }
 
 fn query(name: Str) -> Text { router.query(name) else "" }

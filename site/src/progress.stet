@@ -16,13 +16,36 @@ pub fn Sheet.new(take puzzle: Puzzle) -> Sheet {
 pub data Progress { sheets: Map<Text, Sheet> = Map() }
 pub Progress is Json
 
+pub fn Progress.sheet(self, booking: Booking) -> read Sheet? { @sheets.get(booking.key()) }
+
+// Changes one puzzle's sheet, which begins as `blank` if that puzzle hasn't been started.
+pub fn Progress.change<R: Owned>(
+  edit self,
+  booking: Booking,
+  blank: Sheet,
+  make_change: pure fn(edit Sheet) -> R,
+) -> R {
+  // Whatever is done to one puzzle, every other keeps its belts, cards and stars.
+  claim every other: Booking { other == booking or @sheet(other) == (old self).sheet(other) }
+  claim @sheet(booking) is not none
+
+  make_change(edit @sheets.get_or_insert(booking.key(), blank))
+}
+
 pub fn Progress.stars(self, night: NightNumber) -> Int {
-  sheet = @sheets.get(Booking.night(night).key()) else return 0
+  sheet = @sheet(:night(night)) else return 0
   sheet.game.stars()
+}
+
+spec fn Progress.is_solved(self, night: NightNumber) -> Bool {
+  @sheet(:night(night)) is some(sheet) and sheet.game.outcome == :solved
 }
 
 // The first night that isn't solved, or the last if they all are.
 pub fn Progress.next_night(self) -> NightNumber {
+  claim every night in 1..result { @is_solved(night) }
+  claim result == nights.size or not @is_solved(result)
+
   for night in 1..nights.size {
     if @stars(night) == 0 { return night }
   }

@@ -1,7 +1,15 @@
-import test_tabs { css, open_tab, wait }
-import ./screen { answer, drawn, load, seated, send }
+import test_tabs { BrowserTab, css, open_tab, wait }
+import ./screen { answer, drawn, give_up, load, seated, send, storage_key }
 
 with test_tabs
+
+// The stars that the menu shows for each night.
+fn stars_in_menu(tab: BrowserTab) -> List<Int> {
+  tab.click("Puzzles")
+  stars = List.filled_by(10, at => tab.count(css(".nights a:nth-child({at + 1}) .earned")))
+  tab.click("Close")
+  stars
+}
 
 test "a reload keeps the cards, and doesn't take back a belt that's on its way" {
   tab = open_tab("/?night=4")
@@ -45,9 +53,52 @@ test "the game can be played when nothing can be saved" {
 test "a saved belt that the diners couldn't have left isn't believed" {
   tab = open_tab("/")
   send(tab, "ES")
-  key = "diners-behind-the-curtain"
-  text = tab.stored(:local, key) else panic("nothing was saved")
-  tab.store(:local, key, text.replace(`["egg",null]`, `[null,null]`))
+  text = tab.stored(:local, storage_key) else panic("nothing was saved")
+  tab.store(:local, storage_key, text.replace(`["egg",null]`, `[null,null]`))
   tab.reload()
   expect tab.texts(css(".score strong")) == ["0 belts"]
+}
+
+test "starting over asks first, and erases that puzzle alone" {
+  tab = open_tab("/?party=three&deal=2")
+  send(tab, "CEP")
+  tab.visit("/?night=1")
+  send(tab, "E")
+  send(tab, "S")
+  answer(tab, ["Fox"])
+  tab.click("Next night")
+  answer(tab, ["Cat", "Owl"])
+  for button in ["Start over", "Cancel"] { tab.click(button) }
+  expect stars_in_menu(tab) == [2, 3, 0, 0, 0, 0, 0, 0, 0, 0]
+  for button in ["Start over", "Erase"] { tab.click(button) }
+  expect stars_in_menu(tab) == [2, 0, 0, 0, 0, 0, 0, 0, 0, 0]
+
+  // The same diners are still there.
+  answer(tab, ["Cat", "Owl"])
+  expect tab.is_visible("Solved in 0 belts!")
+  tab.visit("/?party=three&deal=2")
+  expect drawn(tab, "#belt-1 .sent") == "CEP"
+}
+
+test "each walk-in party has a game of its own" {
+  tab = open_tab("/?party=four&deal=1")
+  send(tab, "CEP")
+  for address in [
+    "/?party=four&deal=2", "/?party=four&deal=-1", "/?party=three&deal=1", "/?night=1",
+  ] {
+    tab.visit(address)
+    expect tab.screen() == open_tab(address, browser: "unused").screen()
+  }
+
+  tab.visit("/?party=four&deal=1")
+  expect drawn(tab, "#belt-1 .sent") == "CEP"
+}
+
+test "a night that was given up is still the next one to play" {
+  tab = open_tab("/")
+  give_up(tab)
+  tab.click("Next night")
+  answer(tab, ["Cat", "Owl"])
+  tab.visit("/")
+  expect tab.is_visible("Night 1: A Lone Regular")
 }
