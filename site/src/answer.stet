@@ -11,7 +11,8 @@ pub live can_lift = play.is_playing and play.guess.is_complete() and not conveyo
 pub fn lift_curtain() {
   if not @can_lift { return }
   rounds_before = play.game.rounds.size
-  match play.judge() {
+  verdict = play.judge() else return
+  match verdict {
     :accepted => show_diners()
     :rejected(index) if index < rounds_before => {
       toasts.show("Belt {index + 1} already rules that seating out, so this try was free.")

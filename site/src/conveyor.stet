@@ -33,6 +33,13 @@ task clear_for_each_puzzle {
   clear()
 }
 
+// The puzzle may have ended in another tab.
+task unload_at_the_end {
+  run while not play.is_playing
+
+  @loaded = []
+}
+
 pub fn load(dish: Dish) {
   if not @can_load { return }
   @shown = none
@@ -67,7 +74,7 @@ pub fn send_or_hurry() {
     @moved = track.lap
   } else if @can_send {
     rounds_before = play.game.rounds.size
-    index = play.send(@loaded)
+    index = play.send(@loaded) else return
     if index < rounds_before {
       toasts.show("That's the same as belt {index + 1}, so it's free.")
     }

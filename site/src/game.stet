@@ -37,7 +37,8 @@ pub fn Game.new(take puzzle: Puzzle) -> Game { Game { puzzle } }
 // Sends a belt round, and returns its place in `rounds`. One that was sent before isn't counted
 // again, since it can only come back the same.
 pub fn Game.send(edit self, plates: [Dish]) -> Size {
-  require @outcome == :playing and 1 <= plates.size <= belt_length
+  proved require @outcome == :playing
+  require 1 <= plates.size <= belt_length
   claim result < @rounds.size and @rounds[result].plates == plates
   claim identical(@puzzle, old @puzzle)
 
@@ -48,7 +49,7 @@ pub fn Game.send(edit self, plates: [Dish]) -> Size {
 
 // Judges a seating. It costs nothing if one of the belts so far already rules it out.
 pub fn Game.judge(edit self, seating: [Habit]) -> Verdict {
-  require @outcome == :playing
+  proved require @outcome == :playing
 
   // A seating is rejected only with a belt on which it behaves differently from the real one.
   claim if result is :rejected(at) {

@@ -23,8 +23,17 @@ pub live is_playing = @game.outcome == :playing
 
 pub fn stars(night: NightNumber) -> Int { @saved.value.stars(night) }
 
-pub fn send(plates: [Dish]) -> Size { change(it => it.game.send(plates)) }
-pub fn judge() -> Verdict { change(it => it.game.judge(it.guess.seating())) }
+// A tab that was frozen may have missed another's saves. So `send` and `judge` give none if the
+// puzzle turns out to be over, and the seating that's judged is the one on this tab's screen.
+pub fn send(plates: [Dish]) -> Size? {
+  change(it => if it.game.outcome == :playing { some(it.game.send(plates)) } else { none })
+}
+
+pub fn judge() -> Verdict? {
+  seating = @guess.seating()
+  change(it => if it.game.outcome == :playing { some(it.game.judge(seating)) } else { none })
+}
+
 pub fn give_up() { change(it => it.game.give_up()) }
 pub fn start_over() { change(it => it = Sheet(it.game.puzzle)) }
 

@@ -102,3 +102,39 @@ test "a night that was given up is still the next one to play" {
   tab.visit("/")
   expect tab.is_visible("Night 1: A Lone Regular")
 }
+
+// Changes what's saved without telling the tab, as happens to one that's frozen in the background.
+fn change_unheard(tab: BrowserTab, from: Str, to: Str) {
+  text = tab.stored(:local, storage_key) else panic("nothing was saved")
+  expect text.contains(from)
+  tab.store(:local, storage_key, text.replace(from, to), is_heard: false)
+}
+
+test "a tab that missed the end of a puzzle catches up, and doesn't play on" {
+  tab = open_tab("/?night=1")
+  tab.press_in("Fox", "enter")
+  load(tab, "ES")
+  change_unheard(tab, `"playing"`, `"given_up"`)
+  tab.click(each("Send the belt", "Lift the curtain"))
+  expect tab.texts(css(".ending h2")) == ["You gave up after 0 belts."]
+}
+
+test "the seating that's judged is the one that the player sees" {
+  tab = open_tab("/?night=1")
+  tab.press_in("Fox", "enter")
+  change_unheard(tab, `"seats":["fox"]`, each(`"seats":[null]`, `"seats":["cat"]`))
+  tab.click("Lift the curtain")
+  expect tab.texts(css(".ending h2")) == ["Solved in 0 belts!"]
+}
+
+test "plates that were never sent are cleared away when another tab ends the puzzle" {
+  (one, other) = (open_tab("/?night=1"), open_tab("/?night=1"))
+  send(one, "ES")
+  load(one, "CC")
+  expect one.count(css(".unload")) == 2
+  answer(other, ["Fox"])
+  expect one.count(css(".unload")) == 0
+  one.click("Watch belt 1")
+  wait(9s)
+  expect drawn(one, ".belt") == "E."
+}
