@@ -3,6 +3,8 @@ import ./screen { answer, drawn, give_up, load, seated, send, storage_key }
 
 with test_tabs
 
+const first_release_save: [u8] = embed "first_release_save.json"
+
 // The stars that the menu shows for each night.
 fn stars_in_menu(tab: BrowserTab) -> List<Int> {
   tab.click("Puzzles")
@@ -137,4 +139,16 @@ test "plates that were never sent are cleared away when another tab ends the puz
   one.click("Watch belt 1")
   wait(9s)
   expect drawn(one, ".belt") == "E."
+}
+
+// The layout is checked against saved/, but that doesn't know the keys that the sheets go under.
+test "progress that the first release saved still opens" {
+  tab = open_tab("/")
+  tab.store(:local, storage_key, first_release_save.utf8_lossy())
+  expect stars_in_menu(tab) == [2, 0, 0, 0, 0, 0, 0, 0, 0, 0]
+  expect tab.is_visible("Disproves Cat. Counts as 2 belts.")
+  tab.visit("/?party=three&deal=1")
+  expect drawn(tab, "#belt-1 .back") == "E..C"
+  expect seated(tab) == ["Panda", "?", "?"]
+  expect tab.texts(css(".crossed-out strong")) == ["Frog"]
 }

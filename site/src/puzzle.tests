@@ -1,3 +1,5 @@
+import crc
+import json
 import ./helpers { all_seatings }
 import ./nights { nights }
 
@@ -36,3 +38,33 @@ test "any number deals the same puzzle each time" (number: Int) {
 }
 
 test "different numbers deal different puzzles" { expect deal(:four, 1) != deal(:four, 2) }
+
+// These are what the first release dealt. If an edit changes them, it has changed the diners at
+// addresses that people have shared, so mend the edit and leave these as they are.
+test "a number deals the puzzle that it always has" {
+  expect deal(:three, 1) == Puzzle {
+    hand: [:cat, :owl, :frog, :panda, :dog, :monkey],
+    seating: [:panda, :monkey, :owl],
+    par: 3,
+  }
+
+  expect deal(:four, 1234).seating == [:mouse, :owl, :dog, :monkey]
+  expect deal(:four, -7).seating == [:mouse, :monkey, :owl, :pig]
+  expect deal(:five, 99_999).seating == [:pig, :panda, :fox, :owl, :dog]
+}
+
+// A change in which draws the dealer turns down shows in only a few numbers, so this takes in more.
+test "the first forty numbers deal the puzzles that they always have" {
+  (party, checksum) =
+    each((Party.three, 3141911515), (Party.four, 4126345869), (Party.five, 1695849786))
+  expect checksum_of_deals(party, 40) == checksum
+}
+
+fn checksum_of_deals(party: Party, count: Size) -> Int {
+  crc.crc32(0, json.encode(List.filled_by(count, at => deal(party, at + 1))))
+}
+
+test "a night's hand has each card once, in an order that gives no seat away" {
+  hand = nights[each(0..10)].puzzle.hand
+  expect hand == Habit.all.filter(habit => hand.has(habit))
+}
