@@ -27,12 +27,23 @@ pub type Game {
 }
   // Appetites are fresh: what came back depends on that belt's plates, and on no earlier belt.
   claim every round in @rounds { round.returned == serve(@puzzle.seating, round.plates) }
+  // The diners stay put, the notebook only grows, and a finished game stays as it ended.
+  claim every method {
+    identical(@puzzle, old @puzzle)
+      and @rounds.size >= old @rounds.size
+      and @rounds[..old @rounds.size] == old @rounds
+      and (old @outcome == :playing or identical(self, old self))
+  }
 
 pub Round is Json
 pub Outcome is Json
 pub Game is Json
 
-pub fn Game.new(take puzzle: Puzzle) -> Game { Game { puzzle } }
+pub fn Game.new(take puzzle: Puzzle) -> Game {
+  claim result.puzzle == puzzle and result.rounds.is_empty() and result.outcome == :playing
+
+  Game { puzzle }
+}
 
 // Sends a belt round, and returns its place in `rounds`. One that was sent before isn't counted
 // again, since it can only come back the same.
@@ -40,7 +51,12 @@ pub fn Game.send(edit self, plates: [Dish]) -> Size {
   proved require @outcome == :playing
   require 1 <= plates.size <= belt_length
   claim result < @rounds.size and @rounds[result].plates == plates
-  claim identical(@puzzle, old @puzzle)
+  claim identical(@puzzle, old @puzzle) and @outcome == :playing
+
+  // A new belt is written after the others and costs one. A repeat changes nothing.
+  spec is_repeat = any round in old @rounds { round.plates == plates }
+  claim @rounds == if is_repeat { old @rounds } else { old @rounds + [@rounds[result]] }
+  claim score(@rounds) == score(old @rounds) + if is_repeat { 0 } else { 1 }
 
   if @rounds.find_where(round => round.plates == plates) is some(earlier) { return earlier }
   @rounds.push(Round { plates, returned: serve(@puzzle.seating, plates) })
@@ -65,8 +81,21 @@ pub fn Game.judge(edit self, seating: [Habit]) -> Verdict {
     }
   }
 
-  claim (@outcome == :solved) == (result == :accepted)
+  claim @outcome == if result == :accepted { Outcome.solved } else { Outcome.playing }
   claim identical(@puzzle, old @puzzle)
+
+  // A win is free, and so is a seating that the notebook already disproves. Any other costs two,
+  // and its belt is written after the others.
+  spec is_disproved = any round in old @rounds { serve(seating, round.plates) != round.returned }
+  spec is_free = result == :accepted or is_disproved
+  claim score(@rounds) == score(old @rounds) + if is_free { 0 } else { 2 }
+  claim if is_free {
+    @rounds == old @rounds
+  } else {
+    result is :rejected(at)
+      and @rounds == old @rounds + [@rounds[at]]
+      and @rounds[at].refutes == seating
+  }
 
   if @rounds.find_where(round => not round.fits(seating)) is some(at) { return :rejected(at) }
   plates = telling_belt(seating, @puzzle.seating) else {
@@ -79,15 +108,30 @@ pub fn Game.judge(edit self, seating: [Habit]) -> Verdict {
 }
 
 pub fn Game.give_up(edit self) {
+  claim @outcome == if old @outcome == :solved { Outcome.solved } else { Outcome.given_up }
+  claim @rounds == old @rounds
+
   if @outcome == :playing { @outcome = :given_up }
+}
+
+// Every belt counts, and one that disproves a seating counts again.
+pub spec fn score(rounds: [Round]) -> Int {
+  rounds.size + rounds.count(round => round.refutes is not none)
 }
 
 // The score, in which lower is better.
 pub fn Game.belts_used(self) -> Int {
+  claim result == score(@rounds)
+
   @rounds.sum(round => if round.refutes is none { 1 } else { wrong_seating_cost })
 }
 
 pub fn Game.stars(self) -> Int {
+  spec is_won = @outcome == :solved
+  claim 0 <= result <= 3 and (result >= 1) == is_won
+  claim (result >= 2) == (is_won and score(@rounds) <= @puzzle.par + 2)
+  claim (result == 3) == (is_won and score(@rounds) <= @puzzle.par)
+
   if @outcome != :solved { return 0 }
   over_par = @belts_used() - @puzzle.par
   if over_par <= 0 { 3 } else if over_par <= 2 { 2 } else { 1 }

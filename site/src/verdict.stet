@@ -13,6 +13,12 @@ pub fn telling_belt(one: [Habit], other: [Habit]) -> List<Dish>? {
     1 <= plates.size <= belt_length and serve(one, plates) != serve(other, plates)
   }
 
+  claim if result is some(plates) {
+    every shorter: List<Dish> {
+      shorter.size >= plates.size or serve(one, shorter) == serve(other, shorter)
+    }
+  }
+
   claim if result is none {
     every plates: List<Dish> {
       plates.size > belt_length or serve(one, plates) == serve(other, plates)
