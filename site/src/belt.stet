@@ -1,18 +1,38 @@
 // What happens to a belt of plates as it passes a row of diners.
-import ./habits { Appetite, Dish, Habit }
+import ./habits { Appetite, Dish, Habit, card_takes }
 
 pub const belt_length = 8
 
 // A belt on its way round. None is a gap, where a plate has been taken.
 pub type Row = List<Dish?>
 
+// A row without the plates that this card takes.
+pub spec fn left_by(habit: Habit, row: [Dish?]) -> [Dish?] {
+  range_list(0, row.size).map(at => {
+    if row[at] is some(dish) and card_takes(habit, row[..at], dish) { none } else { row[at] }
+  })
+}
+
+// What gets past these diners. Each one's card is applied to what those upstream have left.
+pub spec fn past(seating: [Habit], plates: [Dish]) -> [Dish?] {
+  claim result.size == plates.size
+
+  last = seating.last() else return plates.map(dish => some(dish))
+  left_by(last, past(seating[..seating.size - 1], plates))
+}
+
 // What's left of a row after one diner, who comes to it with a fresh appetite.
 pub fn pass_diner(habit: Habit, row: [Dish?]) -> Row {
   claim result.size == row.size
   claim every at in 0..row.size { result[at] is none or result[at] == row[at] }
+  claim result == left_by(habit, row)
 
   var appetite = Appetite {}, left = Row()
   for place in row {
+    invariant left == left_by(habit, row)[..left.size]
+    invariant remembers(appetite, row[..left.size])
+    invariant has_eaten(habit, appetite.plates_eaten, row[..left.size])
+
     if place is some(dish) {
       is_eaten = habit.wants(dish, appetite)
       appetite.see_plate(dish, is_eaten)
@@ -26,11 +46,37 @@ pub fn pass_diner(habit: Habit, row: [Dish?]) -> Row {
   left
 }
 
+spec fn remembers(appetite: Appetite, earlier: [Dish?]) -> Bool {
+  seen = earlier.filter(place => place is not none)
+  appetite.plates_seen == seen.size
+    and appetite.first == (if seen.size > 0 { seen[0] } else { none })
+    and appetite.previous == (if seen.size > 0 { seen[seen.size - 1] } else { none })
+    and appetite.has_seen_egg == seen.has(Dish.egg)
+    and appetite.has_seen_shrimp == seen.has(Dish.shrimp)
+    and appetite.has_seen_cucumber == seen.has(Dish.cucumber)
+    and appetite.is_after_gap == (earlier.size > 0 and earlier[earlier.size - 1] is none)
+}
+
+// Only these three habits go by how much has been eaten.
+spec fn has_eaten(habit: Habit, count: Int, earlier: [Dish?]) -> Bool {
+  seen = earlier.filter(place => place is not none)
+  match habit {
+    :frog => count == min(seen.count(place => place == Dish.cucumber), 2)
+    :mouse => count == if seen.has(Dish.salmon) or seen.has(Dish.shrimp) { 1 } else { 0 }
+    :pig => count == if seen.find(Dish.shrimp) is some(at) { min(seen.size - at - 1, 2) } else { 0 }
+    else => true
+  }
+}
+
 // The belt as it reaches each seat, upstream first, and then as it comes back.
 fn journey(seating: [Habit], plates: [Dish]) -> List<Row> {
+  claim result.size == seating.size + 1
+  claim every passed in 0..=seating.size { result[passed] == past(seating[..passed], plates) }
+
   var rows: List<Row> = [plates.map(dish => some(dish))]
   for seat, habit in seating {
     invariant rows.size == seat + 1 and every row in rows { is_left_of(plates, row) }
+    invariant every passed in 0..=seat { rows[passed] == past(seating[..passed], plates) }
     invariant every at in 0..plates.size { rows[0][at] is not none }
     invariant every later in 0..rows.size {
       every earlier in 0..later {
@@ -55,6 +101,7 @@ spec fn is_left_of(plates: [Dish], row: [Dish?]) -> Bool {
 // What comes back when these plates pass these diners.
 pub fn serve(seating: [Habit], plates: [Dish]) -> Row {
   claim is_left_of(plates, result)
+  claim result == past(seating, plates)
 
   journey(seating, plates)[seating.size]
 }
@@ -73,6 +120,12 @@ pub fn eater(seating: [Habit], plates: [Dish], at: Size) -> Size? {
   claim if result is some(seat) { seat < seating.size }
   claim every seat in 0..seating.size {
     ate(journey(seating, plates), seat, at) == (result == seat)
+  }
+
+  // A diner eats a plate exactly when it gets past those upstream, and their card takes it.
+  claim every seat, habit in seating {
+    arriving = past(seating[..seat], plates)
+    (result == seat) == (arriving[at] is not none and card_takes(habit, arriving[..at], plates[at]))
   }
 
   rows = journey(seating, plates)

@@ -1,6 +1,6 @@
 // One puzzle as it's played: the belts that have gone round, and how it ended.
 import json { Json }
-import ./belt { Row, belt_length, serve }
+import ./belt { Row, belt_length, past, serve }
 import ./habits { Dish, Habit }
 import ./puzzle { Puzzle }
 import ./suspects { Clue, count_suspects }
@@ -77,7 +77,7 @@ pub fn Game.judge(edit self, seating: [Habit]) -> Verdict {
   claim if seating == @puzzle.seating { result == :accepted }
   claim if result == :accepted {
     every plates: List<Dish> {
-      plates.size > belt_length or serve(seating, plates) == serve(@puzzle.seating, plates)
+      plates.size > belt_length or past(seating, plates) == past(@puzzle.seating, plates)
     }
   }
 

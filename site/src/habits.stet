@@ -27,6 +27,27 @@ pub table Habit | title: Str | rule: Str {
 pub Dish is Json
 pub Habit is Json
 
+// What each card says, given the plates and gaps of this belt that have already reached the diner.
+// `Habit.wants` is proved against this, in belt.stet, so the two must share no code.
+pub spec fn card_takes(habit: Habit, earlier: [Dish?], dish: Dish) -> Bool {
+  seen = earlier.filter(place => place is not none)
+  match habit {
+    :cat => dish == :salmon
+    :fox => seen.size > 0 and seen[seen.size - 1] == Dish.egg
+    :bear => seen.size % 6 is 0 | 1
+    :owl => (seen.size + 1) % 3 == 0
+    :frog => dish == :cucumber and seen.count(place => place == Dish.cucumber) < 2
+    :panda => seen.size > 0 and seen[seen.size - 1] == dish
+    :mouse =>
+      (dish is :salmon | :shrimp) and not seen.has(Dish.salmon) and not seen.has(Dish.shrimp)
+    :rabbit => dish == :egg and seen.has(Dish.egg)
+    :dog => seen.size > 0 and seen[0] == dish
+    :penguin => dish == :shrimp and seen.has(Dish.cucumber)
+    :monkey => earlier.size > 0 and earlier[earlier.size - 1] is none
+    :pig => seen.find(Dish.shrimp) is some(at) and seen.size <= at + 2
+  }
+}
+
 // All that a diner remembers of the belt that's going by. `Appetite {}` is a fresh one.
 pub data Appetite {
   plates_seen: Int = 0,

@@ -1,5 +1,5 @@
 // Whether any belt tells two seatings apart.
-import ./belt { belt_length, serve }
+import ./belt { belt_length, past, serve }
 import ./habits { Dish, Habit }
 
 pub fn tells_apart(plates: [Dish], one: [Habit], other: [Habit]) -> Bool {
@@ -10,25 +10,25 @@ pub fn tells_apart(plates: [Dish], one: [Habit], other: [Habit]) -> Bool {
 // shows a difference.
 pub fn telling_belt(one: [Habit], other: [Habit]) -> List<Dish>? {
   claim if result is some(plates) {
-    1 <= plates.size <= belt_length and serve(one, plates) != serve(other, plates)
+    1 <= plates.size <= belt_length and past(one, plates) != past(other, plates)
   }
 
   claim if result is some(plates) {
     every shorter: List<Dish> {
-      shorter.size >= plates.size or serve(one, shorter) == serve(other, shorter)
+      shorter.size >= plates.size or past(one, shorter) == past(other, shorter)
     }
   }
 
   claim if result is none {
     every plates: List<Dish> {
-      plates.size > belt_length or serve(one, plates) == serve(other, plates)
+      plates.size > belt_length or past(one, plates) == past(other, plates)
     }
   }
 
   if one == other { return none }
   for size in 1..=belt_length {
     invariant every plates: List<Dish> {
-      plates.size >= size or not tells_apart(plates, one, other)
+      plates.size >= size or past(one, plates) == past(other, plates)
     }
 
     if search(one, other, [], size) is some(plates) { return plates }
@@ -44,7 +44,7 @@ fn search(one: [Habit], other: [Habit], start: [Dish], size: Int) -> List<Dish>?
   claim if result is none {
     every plates: List<Dish> {
       if plates.size == size and plates[..start.size] == start {
-        not tells_apart(plates, one, other)
+        past(one, plates) == past(other, plates)
       }
     }
   }
