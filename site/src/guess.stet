@@ -14,17 +14,33 @@ pub type Guess {
   claim every later in 0..@seats.size {
     every earlier in 0..later { @seats[earlier] is none or @seats[earlier] != @seats[later] }
   }
+  // No move adds or removes a seat, or leaves a card both seated and crossed out.
+  claim every method {
+    @seats.size == old @seats.size and every habit: Habit {
+      not @is_seated_and_crossed_out(habit) or (old self).is_seated_and_crossed_out(habit)
+    }
+  }
+
+spec fn Guess.is_seated_and_crossed_out(self, habit: Habit) -> Bool {
+  @seats.has(habit) and @crossed_out.has(habit)
+}
 
 pub Guess is Json
 
 pub fn Guess.new(seats: Size) -> Guess {
   require seats >= 1
+  claim result.seats.size == seats and result.crossed_out.is_empty()
+  claim every card in result.seats { card is none }
 
   Guess { seats: List.filled(seats, none) }
 }
 
 // The cards that are seated, upstream first.
-pub fn Guess.seating(self) -> List<Habit> { @seats.filter_map(card => card) }
+pub fn Guess.seating(self) -> List<Habit> {
+  claim result.map(habit => some(habit)) == @seats.filter(card => card is not none)
+
+  @seats.filter_map(card => card)
+}
 
 pub fn Guess.is_complete(self) -> Bool { not @seats.has(none) }
 
@@ -38,6 +54,9 @@ pub fn Guess.point_at(edit self, seat: Size) {
 pub fn Guess.place(edit self, habit: Habit, seat: Size) {
   require seat < @seats.size
   claim @seats.size == old @seats.size and @seats[seat] == habit
+  claim every other, card in old @seats {
+    other == seat or @seats[other] == if card == habit { (old @seats)[seat] } else { card }
+  }
 
   if @seats.find(habit) is some(from) { @seats.swap(from, seat) } else { @seats[seat] = habit }
   @crossed_out.retain(other => other != habit)
@@ -54,6 +73,10 @@ pub fn Guess.pick(edit self, habit: Habit) {
 }
 
 pub fn Guess.unseat(edit self, habit: Habit) {
+  claim every at, card in old @seats {
+    @seats[at] == if card == habit { none } else { card }
+  }
+
   seat = @seats.find(habit) else return
   @seats[seat] = none
   @cursor = seat
