@@ -3,7 +3,7 @@ import json { Json }
 import ./belt { Row, belt_length, past, serve }
 import ./habits { Dish, Habit }
 import ./puzzle { Puzzle }
-import ./suspects { Clue, count_suspects }
+import ./suspects { Clue, count_fitting, count_of_belts, count_suspects }
 import ./verdict { telling_belt }
 
 // A wrong seating earns a belt of evidence. If that cost only one, guessing would beat cooking.
@@ -139,8 +139,17 @@ pub fn Game.stars(self) -> Int {
 
 // How many seatings fit the evidence before any belt, and then after each one.
 pub fn Game.suspect_counts(self) -> List<Int> {
+  spec seats = @puzzle.seating.size
+  spec belts = @rounds.map(round => round.plates)
+  spec rows = @rounds.map(round => round.returned)
+  claim result.size == @rounds.size + 1
+  claim every sent, count in result {
+    count == count_fitting(@puzzle.hand, seats, belts[..sent], rows[..sent])
+  }
+
   clues = @rounds.map(round => Clue(round.plates, round.returned))
   List.filled_by(clues.size + 1, sent => {
+    proof count_of_belts(@puzzle.hand, seats, belts[..sent], rows[..sent], clues[..sent])
     count_suspects(@puzzle.hand, @puzzle.seating.size, clues[..sent])
   })
 }
