@@ -21,6 +21,10 @@ pub spec fn seatings(cards: [Habit], seats: Int) -> List<List<Habit>> {
   })
 }
 
+pub spec fn is_drawn_from(cards: [Habit], seating: [Habit]) -> Bool {
+  every at, habit in seating { cards.has(habit) and not seating[..at].has(habit) }
+}
+
 // How many seatings would turn each of these belts into the row that came back from it.
 pub spec fn count_fitting(cards: [Habit], seats: Int, belts: [List<Dish>], rows: [Row]) -> Int {
   seatings(cards, seats).count(seating => fits_all(seating, belts, rows))

@@ -101,3 +101,46 @@ pub proof fn count_of_belts(
 
   count_same(all, seating => explains(seating, clues), seating => fits_all(seating, belts, rows))
 }
+
+proof fn none_is_left_out(cards: [Habit], seating: [Habit]) {
+  require is_drawn_from(cards, seating)
+  claim seatings(cards, seating.size).has(seating)
+
+  if seating.first() is some(first) {
+    none_is_left_out(cards.filter(other => other != first), seating[1..])
+  }
+}
+
+proof fn two_are_counted(
+  all: [List<Habit>],
+  one: [Habit],
+  other: [Habit],
+  belts: [List<Dish>],
+  rows: [Row],
+) {
+  require one != other
+  claim all.count(seating => fits_all(seating, belts, rows))
+    >= Int(all.has(one) and fits_all(one, belts, rows))
+      + Int(all.has(other) and fits_all(other, belts, rows))
+
+  if all.size > 0 {
+    two_are_counted(all[..all.size - 1], one, other, belts, rows)
+  }
+}
+
+pub proof fn only_one_fits(
+  cards: [Habit],
+  real: [Habit],
+  other: [Habit],
+  belts: [List<Dish>],
+  rows: [Row],
+) {
+  require is_drawn_from(cards, real) and is_drawn_from(cards, other)
+  require other.size == real.size and other != real
+  require fits_all(real, belts, rows) and count_fitting(cards, real.size, belts, rows) == 1
+  claim any plates in belts { past(other, plates) != past(real, plates) }
+
+  none_is_left_out(cards, real)
+  none_is_left_out(cards, other)
+  two_are_counted(seatings(cards, real.size), real, other, belts, rows)
+}
