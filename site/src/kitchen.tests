@@ -35,3 +35,23 @@ test "the next dish starts a new belt" {
   wait(5s)
   expect drawn(tab, ".belt") == "E"
 }
+
+// The other tests know a plate by its `data-dish`, which a player can't see.
+test "each dish is drawn as itself, and an eaten one as a gap" {
+  tab = open_tab("/?night=1")
+  send(tab, "SPCES")
+  marks = [
+    ".rim-salmon ~ [fill='#fb7a3c']",
+    ".rim-shrimp ~ [fill='#ffe3e0']",
+    ".rim-cucumber ~ g [fill='#7ccb4d']",
+    ".rim-egg ~ [fill='#ffd94a']",
+    ".gap",
+  ]
+
+  for row in [".belt", ".back"] {
+    for at, own in marks {
+      expect marks.filter(mark => tab.count(css("{row} > :nth-child({at + 1}) {mark}")) > 0)
+        == [own]
+    }
+  }
+}

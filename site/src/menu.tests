@@ -1,5 +1,5 @@
 import test_tabs { css, open_tab, wait }
-import ./screen { answer, drawn, load, seated, send }
+import ./screen { answer, drawn, give_up, load, seated, send }
 
 with test_tabs
 
@@ -54,4 +54,17 @@ test "a walk-in party's address gives a friend the same diners" {
 
   expect tab.count(css(".diner")) == 4
   expect friend.texts(css(".diner text")) == tab.texts(css(".diner text"))
+}
+
+test "another party is a new deal of the same size" {
+  tab = open_tab("/?party=three&deal=1")
+  var addresses = Set.of([tab.address()])
+  for _ in 0..2 {
+    give_up(tab)
+    tab.click("Seat another party")
+    expect seated(tab) == ["?", "?", "?"]
+    addresses.add(tab.address())
+  }
+
+  expect addresses.size == 3
 }

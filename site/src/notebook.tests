@@ -1,6 +1,6 @@
 // The hidden diners here are Mouse, Bear and Fox, and the spare cards are Cat and Owl.
 import test_tabs { BrowserTab, css, open_tab, wait }
-import ./screen { drawn, load, send }
+import ./screen { answer, caption, drawn, give_up, load, send }
 
 with test_tabs
 
@@ -71,4 +71,54 @@ test "once the curtain is up, the real diners take the place of the player's" {
   expect tab.texts(css(".seated strong")) == ["Fox", "Bear", "Mouse"]
   expect tab.texts(css(".seat-badge")) == ["Seat 3", "Seat 2", "Seat 1"]
   expect tab.texts(css(".ending h2, .ending p")) == ["You gave up after 1 belt.", "Par is 2."]
+}
+
+test "with several belts written down, the one that's asked for is the one that goes round" {
+  tab = open_tab("/?night=4")
+  for belt in ["CCC", "SEEPEC", "PCCES"] { send(tab, belt) }
+  tab.click("Load again: belt 2")
+  expect drawn(tab, ".belt") == "SEEPEC"
+  send(tab, "")
+  expect tab.is_visible("That's the same as belt 2, so it's free.")
+  expect drawn(tab, ".belt") == "...PE." and tab.texts(css(".current h3")) == ["Belt 2"]
+  give_up(tab)
+  expect drawn(tab, ".belt") == "PCCES"
+  tab.click("Watch belt 2")
+  expect drawn(tab, ".belt") == "SEEPEC"
+}
+
+test "a rejection names the belt that disproves the seating, and no other" {
+  tab = open_tab("/?night=4")
+  send(tab, "S")
+  answer(tab, ["Mouse", "Cat", "Fox"])
+  expect tab.is_visible("Not quite. Your diners would leave belt 2 differently.")
+  expect drawn(tab, ".belt") == "E"
+  tab.click("Hurry it along")
+  send(tab, "P")
+  expect tab.texts(css(".fit")) == ["✓ Yours matches", "✗ Yours differs", "✓ Yours matches"]
+  expect tab.texts(css(".advice")) == ["Belt 2 rules this seating out."]
+  tab.click("Lift the curtain")
+  expect tab.is_visible("Belt 2 already rules that seating out, so this try was free.")
+  expect tab.texts(css(".score strong")) == ["4 belts"]
+}
+
+test "the advice tells no more than the belts that have come back" {
+  tab = open_tab("/?night=4")
+  for card in ["Mouse", "Cat", "Fox"] { tab.press_in(card, "enter") }
+  expect tab.texts(css(".advice")) == ["No belt rules this out yet. A wrong answer costs 2 belts."]
+  load(tab, "E")
+  tab.click("Send the belt")
+  expect tab.texts(css(".advice")) == ["Wait for the belt to come back."]
+  wait(4s)
+  expect tab.texts(css(".advice")) == ["Belt 1 rules this seating out."]
+}
+
+test "a belt is also told in words, in the order that it was sent" {
+  tab = open_tab("/?night=1")
+  send(tab, "SEPC")
+  expect tab.name_of(css(".strip:has(.sent)")) == "Sent: salmon, egg roll, shrimp, cucumber"
+  expect tab.name_of(css(".strip:has(.back)")) == "Back: salmon, egg roll, gap, cucumber"
+  expect caption(tab).starts_with("1 plate was eaten.")
+  send(tab, "SE")
+  expect caption(tab).starts_with("Every plate came back.")
 }

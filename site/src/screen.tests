@@ -9,7 +9,7 @@ import ./puzzle { Puzzle }
 pub const storage_key = "diners-behind-the-curtain"
 
 // Opens the page on a puzzle of the test's own, which is saved in the first night's place.
-pub fn open_puzzle(puzzle: Puzzle, browser: Str) -> BrowserTab {
+pub fn open_puzzle(puzzle: Puzzle, browser: Str = "tab") -> BrowserTab {
   tab = open_blank_tab(browser: browser)
   tab.store(:local, storage_key, `{"sheets":{"night 1":` + json.encode(Sheet(puzzle)) + `}}`)
   tab.visit("/?night=1")

@@ -1,5 +1,6 @@
 import test_tabs { css, open_tab }
-import ./screen { seated }
+import ./puzzle { Puzzle }
+import ./screen { give_up, open_puzzle, seated }
 
 with test_tabs
 
@@ -33,4 +34,36 @@ test "a card is never both seated and crossed out" {
   expect tab.texts(css(".crossed-out strong")) == ["Cat"]
   tab.click("Cat")
   expect tab.count(css(".crossed-out")) == 0
+}
+
+test "each seat lies over the diner that it stands for" {
+  tab = open_tab("/?night=4")
+  seats = [1, 2, 3].map(seat => tab.bounding_box("Seat {seat}, empty"))
+  give_up(tab)
+  for at, diner in tab.bounding_boxes(css(".diner")) {
+    expect seats.map(seat => seat.overlaps(diner)) == List.filled_by(3, seat => seat == at)
+  }
+}
+
+// No proof can read English. If a wording has to change, see that `card_takes` still says the same.
+test "each card has its own face and wording, in the hand and in a seat" {
+  (habit, title, wording) = each(
+    (Habit.cat, "Cat", "Takes every salmon."),
+    (Habit.fox, "Fox", "Takes whatever follows an egg roll."),
+    (Habit.bear, "Bear", "Takes two plates, rests for four, and repeats."),
+    (Habit.owl, "Owl", "Takes every third plate."),
+    (Habit.frog, "Frog", "Takes the first two cucumbers."),
+    (Habit.panda, "Panda", "Takes any plate that matches the one before."),
+    (Habit.mouse, "Mouse", "Takes the first salmon or shrimp, then is full."),
+    (Habit.rabbit, "Rabbit", "Takes every egg roll except the first."),
+    (Habit.dog, "Dog", "Skips the first plate, then takes all that match it."),
+    (Habit.penguin, "Penguin", "Waits to see a cucumber, then takes every shrimp."),
+    (Habit.monkey, "Monkey", "Takes any plate that arrives right behind a gap."),
+    (Habit.pig, "Pig", "Takes the two plates after the first shrimp."),
+  )
+
+  tab = open_puzzle(Puzzle { hand: [habit], seating: [habit], par: 1 })
+  tab.press_in(title, "enter")
+  expect tab.texts(css(".rule")) == [wording, wording]
+  expect tab.count(css("[data-face={habit.name}]")) == 2
 }
