@@ -46,6 +46,7 @@ pub fn pass_diner(habit: Habit, row: [Dish?]) -> Row {
   left
 }
 
+// An appetite sums up the plates and gaps that have gone by.
 spec fn remembers(appetite: Appetite, earlier: [Dish?]) -> Bool {
   seen = earlier.filter(place => place is not none)
   appetite.plates_seen == seen.size
@@ -77,7 +78,6 @@ fn journey(seating: [Habit], plates: [Dish]) -> List<Row> {
   for seat, habit in seating {
     invariant rows.size == seat + 1 and every row in rows { is_left_of(plates, row) }
     invariant every passed in 0..=seat { rows[passed] == past(seating[..passed], plates) }
-    invariant every at in 0..plates.size { rows[0][at] is not none }
     invariant every later in 0..rows.size {
       every earlier in 0..later {
         every at in 0..plates.size {

@@ -26,6 +26,7 @@ pub fn Booking.key(self) -> Text {
   }
 }
 
+// No two puzzles are saved in the same place.
 pub proof fn keys_differ(one: Booking, other: Booking) {
   claim (one.key() == other.key()) == (one == other)
 }

@@ -4,6 +4,7 @@ import ./habits { Dish }
 
 pub type Shortcut = load(Dish) | unload | send | help
 
+// As a constant, this would keep the claims in app.stet from being proved.
 pub live commands: List<Command<Shortcut>> = [
   Command { id: :load(:egg), label: "Add egg roll", keys: "1" },
   Command { id: :load(:salmon), label: "Add salmon", keys: "2" },

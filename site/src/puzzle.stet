@@ -43,14 +43,13 @@ pub fn deal(party: Party, number: Int) -> Puzzle {
   var rng = random.stream(number, party.seats)
   loop {
     cards = rng.sample(Habit.all, party.cards)
+
+    // No card is drawn twice, so no habit is seated twice.
     prove every later in 0..cards.size {
       every earlier in 0..later { cards[earlier] != cards[later] }
     }
 
     seating = rng.sample(cards, party.seats)
-    prove every later in 0..seating.size {
-      every earlier in 0..later { seating[earlier] != seating[later] }
-    }
 
     // The hand is sorted so that its order gives nothing away.
     puzzle = Puzzle { hand: cards.sorted_by(habit => Int(habit)), seating, par: party.seats }

@@ -59,6 +59,7 @@ pub fn count_suspects(cards: [Habit], seats: Size, clues: [Clue]) -> Int {
 
   var count = 0
   for at, habit in cards {
+    // The seatings are counted by who sits first.
     invariant count == cards[..at].sum(first => count_led_by(first, cards, seats, clues))
 
     proof count_of_overeater(habit, cards, seats, clues)

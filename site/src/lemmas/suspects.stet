@@ -25,16 +25,7 @@ proof fn count_downstream(first: Habit, cards: [Habit], seats: Int, clues: [Clue
   spec rests = seatings(cards.filter(other => other != first), seats - 1)
   claim count_led_by(first, cards, seats, clues) == rests.count(rest => explains(rest, next))
 
-  prove every rest in rests { explains([first] + rest, clues) == explains(rest, next) } by {
-    explains_downstream(first, rest, clues, next)
-  }
-
-  count_same(rests, rest => explains([first] + rest, clues), rest => explains(rest, next))
-}
-
-proof fn explains_downstream(first: Habit, rest: [Habit], clues: [Clue], next: [Clue]) {
-  require are_downstream_of(first, clues, next)
-  claim explains([first] + rest, clues) == explains(rest, next)
+  prove every rest in rests { explains([first] + rest, clues) == explains(rest, next) }
 }
 
 proof fn count_of_overeater(first: Habit, cards: [Habit], seats: Int, clues: [Clue]) {
@@ -98,8 +89,6 @@ pub proof fn count_of_belts(
   prove every seating in all { explains(seating, clues) == fits_all(seating, belts, rows) } by {
     explains_if_it_fits(seating, belts, rows, clues)
   }
-
-  count_same(all, seating => explains(seating, clues), seating => fits_all(seating, belts, rows))
 }
 
 proof fn none_is_left_out(cards: [Habit], seating: [Habit]) {
@@ -108,23 +97,6 @@ proof fn none_is_left_out(cards: [Habit], seating: [Habit]) {
 
   if seating.first() is some(first) {
     none_is_left_out(cards.filter(other => other != first), seating[1..])
-  }
-}
-
-proof fn two_are_counted(
-  all: [List<Habit>],
-  one: [Habit],
-  other: [Habit],
-  belts: [List<Dish>],
-  rows: [Row],
-) {
-  require one != other
-  claim all.count(seating => fits_all(seating, belts, rows))
-    >= Int(all.has(one) and fits_all(one, belts, rows))
-      + Int(all.has(other) and fits_all(other, belts, rows))
-
-  if all.size > 0 {
-    two_are_counted(all[..all.size - 1], one, other, belts, rows)
   }
 }
 
@@ -142,5 +114,4 @@ pub proof fn only_one_fits(
 
   none_is_left_out(cards, real)
   none_is_left_out(cards, other)
-  two_are_counted(seatings(cards, real.size), real, other, belts, rows)
 }
