@@ -1,6 +1,6 @@
 // The hidden diners here are Mouse, Bear and Fox, and the spare cards are Cat and Owl.
 import test_tabs { css, open_tab, wait }
-import ./screen { answer, caption, drawn, load, send }
+import ./screen { answer, caption, drawn, give_up, load, send }
 
 with test_tabs
 
@@ -61,4 +61,28 @@ test "giving up asks first, and earns no stars" {
   expect tab.is_visible("No belt was sent, so everyone went home hungry.")
   expect caption(tab) == "Behind the curtain: Mouse, Bear, Fox."
   expect tab.count(css(".ending .earned")) == 0
+}
+
+test "each diner has their own face, and gets a plate only when it reaches them" {
+  tab = open_tab("/?night=4")
+  send(tab, "CSPEPC")
+  give_up(tab)
+  for seat, name in ["mouse", "bear", "fox"] {
+    expect tab.count(css("#diner-{seat + 1} [data-face={name}]")) == 1
+  }
+
+  wait(2450ms)
+  expect drawn(tab, ".belt") == "C.PEPC"
+  expect [1, 2, 3].map(seat => drawn(tab, "#diner-{seat} .helpings")) == ["S", "", ""]
+}
+
+test "a finished puzzle takes no plates, and starting over stops its replay" {
+  tab = open_tab("/?night=1")
+  send(tab, "ES")
+  give_up(tab)
+  for key in ["s", "1", "s"] { tab.press(key) }
+  expect drawn(tab, ".belt") == "E." and tab.count(css(".entry")) == 1
+  for button in ["Watch belt 1", "Start over", "Erase"] { tab.click(button) }
+  tab.press("2")
+  expect drawn(tab, ".belt") == "S"
 }

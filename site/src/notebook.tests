@@ -122,3 +122,16 @@ test "a belt is also told in words, in the order that it was sent" {
   send(tab, "SE")
   expect caption(tab).starts_with("Every plate came back.")
 }
+
+test "an entry's rows read from left to right, with each plate in its own column" {
+  tab = open_tab("/?night=1")
+  send(tab, "SEPC")
+  tab.click("Cat")
+  [sent, back, yours] = [".sent", ".back", ".meals"].map(row => {
+    tab.bounding_boxes(css("{row} > *")).map(box => box.x)
+  }) else never
+
+  expect sent[0] < sent[1] < sent[2] < sent[3]
+  expect back == sent and yours == sent
+  expect [1, 2, 3, 4].map(at => drawn(tab, ".meals > :nth-child({at})")) == ["", "E", "P", "C"]
+}

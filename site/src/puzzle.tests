@@ -64,7 +64,8 @@ fn checksum_of_deals(party: Party, count: Size) -> Int {
   crc.crc32(0, json.encode(List.filled_by(count, at => deal(party, at + 1))))
 }
 
-test "a night's hand has each card once, in an order that gives no seat away" {
-  hand = nights[each(0..10)].puzzle.hand
-  expect hand == Habit.all.filter(habit => hand.has(habit))
+test "a night uses each card once, and its hand's order gives no seat away" {
+  puzzle = nights[each(0..10)].puzzle
+  expect puzzle.hand == Habit.all.filter(habit => puzzle.hand.has(habit))
+  expect Set.of(puzzle.seating).size == puzzle.seating.size
 }
