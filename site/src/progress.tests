@@ -61,6 +61,16 @@ test "a saved belt that the diners couldn't have left isn't believed" {
   expect tab.texts(css(".score strong")) == ["0 belts"]
 }
 
+test "a night keeps its stars when another night's save can't be read" {
+  tab = open_tab("/?night=1")
+  answer(tab, ["Fox"])
+  tab.click("Next night")
+  send(tab, "ES")
+  change_unheard(tab, `["egg",null]`, `[null,null]`)
+  tab.reload()
+  expect stars_in_menu(tab) == [3, 0, 0, 0, 0, 0, 0, 0, 0, 0]
+}
+
 test "starting over asks first, and erases that puzzle alone" {
   tab = open_tab("/?party=three&deal=2")
   send(tab, "CEP")
