@@ -5,8 +5,9 @@ import ./booking { Booking, NightNumber, from_query }
 import ./game { Verdict }
 import ./habits { Dish, Habit }
 import ./progress { Progress, Sheet }
+import ./saves { read_progress }
 
-live saved = storage.slot("diners-behind-the-curtain", Progress {})
+live saved = storage.slot("diners-behind-the-curtain", Progress {}, from_text: read_progress)
 
 // This is fixed as the page opens, so that solving a night doesn't whisk the player to the next.
 var opening_night = @saved.value.next_night()

@@ -5,8 +5,6 @@ import ./helpers { plates_of }
 import ./progress { Sheet }
 import ./screen { storage_key }
 
-with test_tabs
-
 const started: List<Booking> = [:night(1), :night(2), :walk_in(:three, 1)]
 
 // The saved text of a puzzle that was solved with one belt.
@@ -19,10 +17,14 @@ fn solved(booking: Booking) -> Text {
   json.encode(sheet)
 }
 
-fn open_save(sheets: [Text], address: Str) -> BrowserTab {
+fn save_of(sheets: [Text]) -> Text {
   members = List.filled_by(sheets.size, at => "{json.quote(started[at].key())}:{sheets[at]}")
+  `{"sheets":{` + members.join(",") + `}}`
+}
+
+fn open_save(sheets: [Text], address: Str) -> BrowserTab {
   tab = open_blank_tab()
-  tab.store(:local, storage_key, `{"sheets":{` + members.join(",") + `}}`)
+  tab.store(:local, storage_key, save_of(sheets))
   tab.visit(address)
   tab
 }
@@ -43,13 +45,21 @@ fn damaged(sheet: Str, damage: Damage) -> Text {
   }
 }
 
-test "whatever is wrong with one puzzle's save, the others outlast the next move" (damage: Damage) {
+test "whatever is wrong with one puzzle's save, the others are read as they were" (damage: Damage) {
   victim = each(0..3)
   var sheets = started.map(booking => solved(booking))
   sheets[victim] = damaged(sheets[victim], damage)
-  tab = open_save(sheets, "/?night=3")
-  tab.click("Cross out Cat")
-  saved = tab.stored(:local, storage_key) else panic("nothing was saved")
-  expect saved.contains(`"night 3"`)
-  for at, sheet in sheets { expect at == victim or saved.contains(sheet) }
+  progress = read_progress(save_of(sheets)) else panic("nothing was read")
+  for at, booking in started {
+    expect at == victim
+      or (progress.sheet(booking) is some(sheet) and json.encode(sheet) == sheets[at])
+  }
+}
+
+test "the next moves keep what could be read, and set the rest aside" with test_tabs {
+  tab = open_save([solved(:night(1)).replace("bear", "walrus"), solved(:night(2))], "/?night=3")
+  for card in ["Cat", "Fox"] { tab.click("Cross out {card}") }
+  expect tab.stored(:local, "{storage_key}.replaced") is some(text) and text.contains("walrus")
+  tab.visit("/?night=2")
+  expect tab.is_visible("Solved in 1 belt!")
 }

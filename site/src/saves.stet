@@ -1,0 +1,21 @@
+// Reading saved progress, which may be damaged or from another release.
+import json { Json }
+import ./progress { Progress, Sheet }
+
+pub fn read_progress(text: Str) -> Progress? {
+  json.try_decode<Progress>(text) else try salvage(text)
+}
+
+data Unread { sheets: Map<Text, json.RawJson> }
+Unread is Json
+
+// Reads each sheet by itself, so that one that can't be read costs only its own puzzle.
+fn salvage(text: Str) -> Progress? {
+  unread = try json.try_decode<Unread>(text)
+  var progress = Progress {}
+  for key, raw in unread.sheets {
+    if json.try_decode<Sheet>(raw.text()) is some(sheet) { progress.sheets[key] = sheet }
+  }
+
+  progress
+}
