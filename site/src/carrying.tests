@@ -36,3 +36,20 @@ test "a finger's drag seats the card, unless it's interrupted" {
   expect seated(tab) == [if is_interrupted { "?" } else { "Cat" }]
   expect tab.count(css(".carried")) == 0
 }
+
+test "a card that's in the hand when the player goes Back stays with its own puzzle" {
+  is_lifted = each(true, false)
+  tab = open_tab("/?night=1")
+  tab.click("Puzzles")
+  tab.click(css(".nights a:nth-child(4)"))
+  tab.point_at("Owl", 20.0, 20.0)
+  tab.pointer_down()
+  if is_lifted { tab.point_at("Owl", 60.0, 30.0) }
+  tab.back()
+  tab.point_at("Seat 1, empty", 20.0, 30.0)
+  tab.point_at("Seat 1, empty", 30.0, 30.0)
+  tab.pointer_up()
+  expect seated(tab) == ["?"] and tab.count(css(".carried")) == 0
+  tab.drag("Fox", "Seat 1, empty")
+  expect seated(tab) == ["Fox"]
+}
