@@ -18,6 +18,8 @@ pub live booking =
 live blank_sheet = Sheet(@booking.puzzle())
 live sheet = @saved.value.sheet(@booking) else @blank_sheet
 
+tested claim @sheet.guess_fits()
+
 pub live game = @sheet.game
 pub live guess = @sheet.guess
 pub live is_playing = @game.outcome == :playing

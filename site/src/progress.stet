@@ -13,6 +13,12 @@ pub fn Sheet.new(take puzzle: Puzzle) -> Sheet {
   Sheet { game: Game(puzzle), guess: Guess(puzzle.seating.size) }
 }
 
+// Whether the guess has this puzzle's seats, and only its cards in them.
+pub fn Sheet.guess_fits(self) -> Bool {
+  @guess.seats.size == @game.puzzle.seating.size
+    and @guess.seating().all(habit => @game.puzzle.hand.has(habit))
+}
+
 pub data Progress { sheets: Map<Text, Sheet> = Map() }
 pub Progress is Json
 
