@@ -18,6 +18,13 @@ live drag = dragging.drag<Habit>(
   on.cancel: let_go(),
 )
 
+task let_go_for_each_puzzle {
+  restart on play.booking
+
+  @drag.stop()
+  let_go()
+}
+
 pub fn press(habit: Habit, event: PointerEvent) {
   if play.is_playing { @drag.begin(habit, event.handle) }
 }
