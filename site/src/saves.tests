@@ -1,9 +1,9 @@
 import json
-import test_tabs { BrowserTab, css, open_blank_tab }
+import test_tabs { BrowserTab, css, open_blank_tab, open_tab }
 import ./booking { Booking }
 import ./helpers { plates_of }
 import ./progress { Sheet }
-import ./screen { storage_key }
+import ./screen { answer, send, storage_key }
 
 const started: List<Booking> = [:night(1), :night(2), :walk_in(:three, 1)]
 
@@ -62,4 +62,23 @@ test "the next moves keep what could be read, and set the rest aside" with test_
   expect tab.stored(:local, "{storage_key}.replaced") is some(text) and text.contains("walrus")
   tab.visit("/?night=2")
   expect tab.is_visible("Solved in 1 belt!")
+}
+
+fn edit_save(tab: BrowserTab, from: Str, to: Str) {
+  text = tab.stored(:local, storage_key) else panic("nothing was saved")
+  expect text.contains(from)
+  tab.store(:local, storage_key, text.replace(from, to))
+}
+
+test "a puzzle whose save has lost a seat can still be won" with test_tabs {
+  tab = open_tab("/?night=2")
+  send(tab, "ES")
+  edit_save(tab, `"seats":[null,null]`, `"seats":[null]`)
+  answer(tab, ["Cat", "Owl"])
+  expect tab.is_visible("Solved in 1 belt!")
+}
+
+test "the page opens when a saved par is absurd" with test_tabs {
+  tab = open_save([solved(:night(1)).replace(`"par":1`, `"par":` + "{Int.min_value()}")], "/")
+  expect tab.is_visible("Night 2: Who Sat First?")
 }
