@@ -127,6 +127,9 @@ pub fn Game.belts_used(self) -> Int {
 }
 
 pub fn Game.stars(self) -> Int {
+  // The page counts the saved nights' stars as it opens.
+  claim never panics
+
   spec is_won = @outcome == :solved
   claim 0 <= result <= 3 and (result >= 1) == is_won
   claim (result >= 2) == (is_won and score(@rounds) <= @puzzle.par + 2)

@@ -3,6 +3,10 @@ import json { Json }
 import ./progress { Progress, Sheet }
 
 pub fn read_progress(text: Str) -> Progress? {
+  claim if result is some(progress) {
+    every _, sheet in progress.sheets { sheet.guess_fits() }
+  }
+
   json.try_decode<Progress>(text) else try salvage(text)
 }
 
