@@ -136,8 +136,8 @@ pub fn Game.stars(self) -> Int {
   claim (result == 3) == (is_won and score(@rounds) <= @puzzle.par)
 
   if @outcome != :solved { return 0 }
-  over_par = @belts_used() - @puzzle.par
-  if over_par <= 0 { 3 } else if over_par <= 2 { 2 } else { 1 }
+  belts = @belts_used()
+  if belts <= @puzzle.par { 3 } else if belts - 2 <= @puzzle.par { 2 } else { 1 }
 }
 
 // How many seatings fit the evidence before any belt, and then after each one.

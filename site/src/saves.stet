@@ -1,5 +1,6 @@
 // Reading saved progress, which may be damaged or from another release.
 import json { Json }
+import ./guess { Guess }
 import ./progress { Progress, Sheet }
 
 pub fn read_progress(text: Str) -> Progress? {
@@ -7,7 +8,20 @@ pub fn read_progress(text: Str) -> Progress? {
     every _, sheet in progress.sheets { sheet.guess_fits() }
   }
 
-  json.try_decode<Progress>(text) else try salvage(text)
+  found = json.try_decode<Progress>(text) else try salvage(text)
+  var progress = Progress {}
+  for key, sheet in found.sheets { progress.sheets[key] = mended(sheet) }
+
+  progress
+}
+
+// A guess that doesn't fit is cleared, which costs the player no belts or stars.
+fn mended(sheet: Sheet) -> Sheet {
+  claim result.guess_fits() and result.game == sheet.game
+  claim if sheet.guess_fits() { result == sheet }
+
+  if sheet.guess_fits() { return sheet }
+  Sheet { ..sheet, guess: Guess(sheet.game.puzzle.seating.size) }
 }
 
 data Unread { sheets: Map<Text, json.RawJson> }
