@@ -139,6 +139,26 @@ test "the seating that's judged is the one that the player sees" {
   expect tab.texts(css(".ending h2")) == ["Solved in 0 belts!"]
 }
 
+test "a yes to erasing one game doesn't erase the next, which another tab has begun" {
+  (one, other) = (open_tab("/?night=2"), open_tab("/?night=2"))
+  give_up(one)
+  one.click("Start over")
+  for button in ["Start over", "Erase"] { other.click(button) }
+  answer(other, ["Cat", "Owl"])
+  one.click("Erase")
+  expect stars_in_menu(other)[1] == 3
+}
+
+test "a tab that missed a fresh start isn't charged for a try that it shows to be free" {
+  tab = open_tab("/?night=1")
+  tab.press_in("Cat", "enter")
+  send(tab, "S")
+  expect tab.is_visible("Belt 1 rules this seating out.")
+  change_unheard(tab, `[{"plates":["salmon"],"returned":["salmon"]}]`, `[]`)
+  tab.click("Lift the curtain")
+  expect tab.texts(css(".score strong")) == ["0 belts"]
+}
+
 test "plates that were never sent are cleared away when another tab ends the puzzle" {
   (one, other) = (open_tab("/?night=1"), open_tab("/?night=1"))
   send(one, "ES")
