@@ -1,0 +1,57 @@
+import json
+import test_tabs { BrowserTab, css, open_blank_tab }
+import ./helpers { plates_of }
+import ./screen { load, storage_key }
+
+with test_tabs
+
+type History = fresh | one_belt | another_belt | given_up | solved
+
+// The first night, where the fox is hidden and the player has seated the cat.
+fn sheet_after(history: History) -> Sheet {
+  var night = Sheet(Booking.night(1).puzzle())
+  night.guess.pick(:cat)
+  match history {
+    :fresh => {}
+    :one_belt => _ = night.game.send(plates_of("S"))
+    :another_belt => _ = night.game.send(plates_of("C"))
+    :given_up => night.game.give_up()
+    :solved => _ = night.game.judge([:fox])
+  }
+
+  night
+}
+
+fn save_after(history: History) -> Text {
+  `{"sheets":{"night 1":` + json.encode(sheet_after(history)) + `}}`
+}
+
+// Opens a game, and takes the steps that lead up to this button.
+fn open_before(button: Str, history: History) -> BrowserTab {
+  tab = open_blank_tab()
+  tab.store(:local, storage_key, save_after(history))
+  tab.visit("/?night=1")
+  match button {
+    "Send the belt" => load(tab, "S")
+    "Show me" => tab.click("Give up")
+    "Erase" => tab.click("Start over")
+    else => {}
+  }
+
+  tab
+}
+
+test "a move changes the game that the player chose it for, and no other" {
+  (seen, button) = each(
+    (History.another_belt, "Send the belt"),
+    (History.another_belt, "Lift the curtain"),
+    (History.one_belt, "Show me"),
+    (History.given_up, "Erase"),
+  )
+
+  newest = each(History.all)
+  tab = open_before(button, seen)
+  tab.store(:local, storage_key, save_after(newest), is_heard: false)
+  tab.click(button)
+  expect (tab.stored(:local, storage_key) != save_after(newest)) == (newest == seen)
+}
