@@ -28,13 +28,13 @@ pub fn lift_curtain() {
 action give_up() {
   skip if running
 
+  seen = play.game
   if await dialog.confirm(
     "Give up and see the diners?",
     accept: "Show me",
     decline: "Keep cooking",
   ) {
-    play.give_up()
-    show_diners()
+    if play.give_up(seen) { show_diners() }
   }
 }
 

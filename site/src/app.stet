@@ -21,8 +21,8 @@ import ./words
 claim never uses Storage.set except [play.change]
 
 // Neither of these can be taken back, so the player is asked first.
-claim before play.start_over() { dialog.confirm returned true }
-claim before play.give_up() { dialog.confirm returned true }
+claim before play.start_over(_) { dialog.confirm returned true }
+claim before play.give_up(_) { dialog.confirm returned true }
 
 var shows_menu = false
 var shows_help = false

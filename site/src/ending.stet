@@ -10,13 +10,13 @@ import ./puzzle { Party }
 action start_over() {
   skip if running
 
+  seen = play.game
   if await dialog.confirm(
     "Erase this puzzle's belts and stars?",
     accept: "Erase",
     is_destructive: true,
   ) {
-    conveyor.clear()
-    play.start_over()
+    if play.start_over(seen) { conveyor.clear() }
   }
 }
 

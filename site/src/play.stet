@@ -1,8 +1,10 @@
 // The puzzle that the address names. Each change to it is saved at once.
 import router
 import storage
+import widgets/toasts
 import ./booking { Booking, NightNumber, from_query }
-import ./game { Verdict }
+import ./game { Game, Verdict }
+import ./guess { Guess }
 import ./habits { Dish, Habit }
 import ./progress { Progress, Sheet }
 import ./saves { read_progress }
@@ -26,29 +28,48 @@ pub live is_playing = @game.outcome == :playing
 
 pub fn stars(night: NightNumber) -> Int { @saved.value.stars(night) }
 
-// A tab that was frozen may have missed another's saves. So `send` and `judge` give none if the
-// puzzle turns out to be over, and the seating that's judged is the one on this tab's screen.
+// These two give none if the move wasn't made.
 pub fn send(plates: [Dish]) -> Size? {
-  change(it => if it.game.outcome == :playing { some(it.game.send(plates)) } else { none })
+  try change(@game, it => if it.game.outcome == :playing {
+    some(it.game.send(plates))
+  } else {
+    none
+  })
 }
 
 pub fn judge() -> Verdict? {
+  // The seating that's judged is the one on this tab's screen.
   seating = @guess.seating()
-  change(it => if it.game.outcome == :playing { some(it.game.judge(seating)) } else { none })
+  try change(@game, it => if it.game.outcome == :playing {
+    some(it.game.judge(seating))
+  } else {
+    none
+  })
 }
 
-pub fn give_up() { change(it => it.game.give_up()) }
-pub fn start_over() { change(it => it = Sheet(it.game.puzzle)) }
+// These two take the game that the player was asked about, and give false if it has changed since.
+pub fn give_up(seen: Game) -> Bool { change(seen, it => it.game.give_up()) is not none }
+pub fn start_over(seen: Game) -> Bool { change(seen, it => it = Sheet(it.game.puzzle)) is not none }
 
-pub fn point_at(seat: Size) { change(it => it.guess.point_at(seat)) }
-pub fn pick(habit: Habit) { change(it => it.guess.pick(habit)) }
-pub fn place(habit: Habit, seat: Size) { change(it => it.guess.place(habit, seat)) }
-pub fn unseat(habit: Habit) { change(it => it.guess.unseat(habit)) }
-pub fn toggle_crossed_out(habit: Habit) { change(it => it.guess.toggle_crossed_out(habit)) }
+pub fn point_at(seat: Size) { change_guess(it => it.point_at(seat)) }
+pub fn pick(habit: Habit) { change_guess(it => it.pick(habit)) }
+pub fn place(habit: Habit, seat: Size) { change_guess(it => it.place(habit, seat)) }
+pub fn unseat(habit: Habit) { change_guess(it => it.unseat(habit)) }
+pub fn toggle_crossed_out(habit: Habit) { change_guess(it => it.toggle_crossed_out(habit)) }
 
-fn change<R: Owned>(make_change: pure fn(edit Sheet) -> R) -> R {
+fn change_guess(make_change: pure fn(edit Guess)) {
+  _ = change(@game, it => make_change(edit it.guess))
+}
+
+// The saved game may not be `seen`, if this tab was frozen or was waiting on a question.
+fn change<R: Owned>(seen: Game, make_change: pure fn(edit Sheet) -> R) -> R? {
   (open, blank) = (@booking, @blank_sheet)
-  @saved.change(it => it.change(open, blank, make_change))
+  made = @saved.change(it => it.change(open, blank, seen, make_change))
+  if made is none {
+    toasts.show("Another tab has changed this puzzle, so that move wasn't made.")
+  }
+
+  made
 }
 
 fn query(name: Str) -> Text { router.query(name) else "" }

@@ -1,9 +1,11 @@
 import json
 import test_tabs { BrowserTab, css, open_blank_tab }
 import ./helpers { plates_of }
-import ./screen { load, storage_key }
+import ./screen { drawn, load, storage_key }
 
 with test_tabs
+
+const refusal = "Another tab has changed this puzzle, so that move wasn't made."
 
 type History = fresh | one_belt | another_belt | given_up | solved
 
@@ -54,4 +56,22 @@ test "a move changes the game that the player chose it for, and no other" {
   tab.store(:local, storage_key, save_after(newest), is_heard: false)
   tab.click(button)
   expect (tab.stored(:local, storage_key) != save_after(newest)) == (newest == seen)
+  expect tab.is_visible(refusal) == (newest != seen)
+}
+
+test "a yes is about the game that was on the screen when the question was asked" {
+  (seen, button) = each((History.one_belt, "Show me"), (History.given_up, "Erase"))
+  tab = open_before(button, seen)
+  tab.store(:local, storage_key, save_after(:another_belt))
+  tab.click(button)
+  expect tab.stored(:local, storage_key) == save_after(:another_belt)
+}
+
+test "a belt that's refused stays loaded, and goes once the tab has caught up" {
+  tab = open_before("Send the belt", :fresh)
+  tab.store(:local, storage_key, save_after(:another_belt), is_heard: false)
+  tab.click("Send the belt")
+  expect tab.texts(css(".score strong")) == ["1 belt"]
+  tab.click("Send the belt")
+  expect drawn(tab, "#belt-2 .sent") == "S"
 }

@@ -24,18 +24,25 @@ pub Progress is Json
 
 pub fn Progress.sheet(self, booking: Booking) -> read Sheet? { @sheets.get(booking.key()) }
 
-// Changes one puzzle's sheet, which begins as `blank` if that puzzle hasn't been started.
+// Changes one puzzle's sheet, which begins as `blank` if that puzzle hasn't been started. `seen`
+// is the game that the player chose the change for, which another tab may have played on since.
 pub fn Progress.change<R: Owned>(
   edit self,
   booking: Booking,
   blank: Sheet,
+  seen: Game,
   make_change: pure fn(edit Sheet) -> R,
-) -> R {
+) -> R? {
   // Whatever is done to one puzzle, every other keeps its belts, cards and stars.
   claim every other: Booking { other == booking or @sheet(other) == (old self).sheet(other) }
-  claim @sheet(booking) is not none
 
-  make_change(edit @sheets.get_or_insert(booking.key(), blank))
+  // A change is refused just when it would land on another game, and then nothing changes.
+  spec current = (old self).sheet(booking) else blank
+  claim (result is none) == (current.game != seen)
+  claim if result is none { identical(self, old self) } else { @sheet(booking) is not none }
+
+  if (@sheet(booking) else blank).game != seen { return none }
+  some(make_change(edit @sheets.get_or_insert(booking.key(), blank)))
 }
 
 pub fn Progress.stars(self, night: NightNumber) -> Int {
