@@ -24,6 +24,9 @@ pub live round = if @is_moving or @loaded.is_empty() {
   none
 }
 
+// The belt holds on to a round only while that round is drawn.
+tested claim (@shown is none) == (@round is none)
+
 pub live can_load = play.is_playing and not @is_moving and @loaded.size < belt_length
 pub live can_send = play.is_playing and @round is none and not @loaded.is_empty()
 
