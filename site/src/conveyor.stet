@@ -16,13 +16,7 @@ pub var shown: Size? = none
 pub var moved = 0.0
 
 pub live is_moving = @shown is not none and @moved < track.lap
-
-// Plates that were being loaded make way for a round that's moving, and then come back.
-pub live round = if @is_moving or @loaded.is_empty() {
-  play.game.rounds.get(try @shown)
-} else {
-  none
-}
+pub live round = play.game.rounds.get(try @shown)
 
 // The belt holds on to a round only while that round is drawn.
 tested claim (@shown is none) == (@round is none)
@@ -41,6 +35,21 @@ task unload_at_the_end {
   run while not play.is_playing
 
   @loaded = []
+}
+
+// Another tab may have started the puzzle over.
+task drop_an_erased_round {
+  run while @shown is not none and @round is none
+
+  run.stop()
+  @shown = none
+}
+
+// Plates that were being loaded make way for a round that's moving, and then come back.
+task bring_back_loaded_plates {
+  run while @shown is not none and not @is_moving and not @loaded.is_empty()
+
+  @shown = none
 }
 
 pub fn load(dish: Dish) {
