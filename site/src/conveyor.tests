@@ -1,4 +1,4 @@
-import test_tabs { open_tab, wait }
+import test_tabs { css, open_tab, wait }
 import ./screen { answer, drawn, give_up, send }
 
 with test_tabs
@@ -18,4 +18,12 @@ test "a replay stops when another tab starts the puzzle over" {
   give_up(one)
   for button in ["Start over", "Erase"] { other.click(button) }
   expect one.is_enabled("Add salmon")
+}
+
+test "a double click on Hurry doesn't send the plates that were waiting" {
+  tab = open_tab("/?night=1")
+  screen.load(tab, "CCP")
+  answer(tab, ["Cat"])
+  tab.double_click("Hurry it along")
+  expect tab.texts(css(".score strong")) == ["2 belts"]
 }
