@@ -27,3 +27,28 @@ test "a double click on Hurry doesn't send the plates that were waiting" {
   tab.double_click("Hurry it along")
   expect tab.texts(css(".score strong")) == ["2 belts"]
 }
+
+test "however and whenever a belt is hurried, the plates that were waiting come back unsent" {
+  tab = open_tab("/?night=1")
+  tab.set_frame_rate(10)
+  screen.load(tab, "CCP")
+  answer(tab, ["Cat"])
+
+  // The last of these is just after the belt has come home by itself.
+  wait(each(0ms, 3500ms, 3900ms))
+  way = each("button", "key", "held key")
+  if way == "held key" { tab.key_down("s") }
+  for _ in 0..if way == "held key" { 10 } else { 2 } {
+    match way {
+      "button" => if tab.is_enabled(css(".send")) { tab.click(css(".send")) }
+      "key" => tab.press("s")
+      else => tab.key_repeat("s")
+    }
+
+    wait(300ms)
+  }
+
+  wait(1s)
+  expect tab.texts(css(".score strong")) == ["2 belts"]
+  expect drawn(tab, ".belt") == "CCP" and tab.is_enabled("Send the belt")
+}
