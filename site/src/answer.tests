@@ -45,6 +45,9 @@ test "a half-loaded belt outlasts a wrong answer" {
   answer(tab, ["Mouse", "Cat", "Fox"])
   expect drawn(tab, ".belt") == "E"
   wait(4s)
+  expect drawn(tab, ".belt") == "."
+  tab.press("backspace")
+  wait(1s)
   expect drawn(tab, ".belt") == "SPC"
   expect tab.is_enabled("Send the belt")
 }

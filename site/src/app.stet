@@ -28,11 +28,11 @@ var shows_menu = false
 var shows_help = false
 var listener = shortcuts.Listener()
 
-fn run(shortcut: Shortcut) {
+fn run(shortcut: Shortcut, is_held: Bool) {
   match shortcut {
     :load(dish) => conveyor.load(dish)
     :unload => conveyor.unload_last()
-    :send => conveyor.send_or_hurry()
+    :send => if not is_held { conveyor.send_or_hurry() }
     :help => @shows_help = true
   }
 }
@@ -40,7 +40,7 @@ fn run(shortcut: Shortcut) {
 view Page() {
   <div
     class="page light"
-    on.keydown={if @listener.press(event, keys.commands) is some(shortcut) { run(shortcut) }}
+    on.keydown={if @listener.press(event, keys.commands) is some(shortcut) { run(shortcut, is_held: event.repeat) }}
     on.touchmove={if carrying.is_carrying { event.prevent_default() }}
   >
     <Masthead/>

@@ -49,6 +49,8 @@ task drop_an_erased_round {
 task bring_back_loaded_plates {
   run while @shown is not none and not @is_moving and not @loaded.is_empty()
 
+  // Without this pause, a second or late press that was meant to hurry the round would send them.
+  await sleep(1s)
   @shown = none
 }
 
@@ -63,7 +65,7 @@ pub fn unload(slot: Size) {
 }
 
 pub fn unload_last() {
-  if not @is_moving { _ = @loaded.pop() }
+  if @shown is none { _ = @loaded.pop() }
 }
 
 pub fn clear() {
