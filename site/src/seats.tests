@@ -67,3 +67,10 @@ test "each card has its own face and wording, in the hand and in a seat" {
   expect tab.texts(css(".rule")) == [wording, wording]
   expect tab.count(css("[data-face={habit.name}]")) == 2
 }
+
+test "on a narrow phone, a card's seat number isn't under its cross-out button" {
+  tab = open_tab("/?night=10")
+  tab.resize(320, 640)
+  tab.click("Monkey")
+  expect not tab.bounding_box(css(".seat-badge")).overlaps(tab.bounding_box("Cross out Monkey"))
+}
