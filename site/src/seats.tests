@@ -74,3 +74,18 @@ test "on a narrow phone, a card's seat number isn't under its cross-out button" 
   tab.click("Monkey")
   expect not tab.bounding_box(css(".seat-badge")).overlaps(tab.bounding_box("Cross out Monkey"))
 }
+
+// These are the widths at which each layout's cards are narrowest.
+test "no card's name or seat number is under a cross-out button" {
+  third = each(0..3)
+  cards = Habit.all.filter(habit => Int(habit) % 3 == third)
+  tab = open_puzzle(Puzzle { hand: cards, seating: cards, par: 4 })
+  for habit in cards { tab.click(habit.title) }
+  for width in [320, 601, 1041] {
+    tab.resize(width, 800)
+    buttons = tab.bounding_boxes(css(".cross-out"))
+    for label in tab.bounding_boxes(css(".habit strong, .seat-badge")) {
+      expect not buttons.any(button => button.overlaps(label))
+    }
+  }
+}
