@@ -27,9 +27,12 @@
   white-space: normal;
 }
 
+/* This keeps the card's first line clear of the cross-out button. */
+.habit-body > span::before { content: ""; float: right; width: 24px; height: 1lh }
+
 .habit-body:disabled { opacity: 1; cursor: default }
 
-.seat-badge { margin-left: 6px; padding: 1px 6px; border-radius: 8px; background: var(--indigo); color: white; font-size: 0.7rem; white-space: nowrap }
+.seat-badge { display: inline-block; margin-left: 6px; padding: 1px 6px; border-radius: 8px; background: var(--indigo); color: white; font-size: 0.7rem; white-space: nowrap }
 
 .cross-out {
   position: absolute;
