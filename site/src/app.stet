@@ -40,7 +40,11 @@ fn run(shortcut: Shortcut, is_held: Bool) {
 view Page() {
   <div
     class="page light"
-    on.keydown={if @listener.press(event, keys.commands) is some(shortcut) { run(shortcut, is_held: event.repeat) }}
+    on.keydown={
+      if @listener.press(event, keys.commands) is some(shortcut) {
+        run(shortcut, is_held: event.repeat)
+      }
+    }
     on.touchmove={if carrying.is_carrying { event.prevent_default() }}
   >
     <Masthead/>

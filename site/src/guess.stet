@@ -25,6 +25,10 @@ spec fn Guess.is_seated_and_crossed_out(self, habit: Habit) -> Bool {
   @seats.has(habit) and @crossed_out.has(habit)
 }
 
+spec fn keeps_other_crosses(habit: Habit, before: [Habit], after: [Habit]) -> Bool {
+  every other: Habit { other == habit or after.has(other) == before.has(other) }
+}
+
 pub Guess is Json
 
 pub fn Guess.new(seats: Size) -> Guess {
@@ -42,10 +46,15 @@ pub fn Guess.seating(self) -> List<Habit> {
   @seats.filter_map(card => card)
 }
 
-pub fn Guess.is_complete(self) -> Bool { not @seats.has(none) }
+pub fn Guess.is_complete(self) -> Bool {
+  claim result == (@seating().size == @seats.size)
+
+  not @seats.has(none)
+}
 
 pub fn Guess.point_at(edit self, seat: Size) {
   require seat < @seats.size
+  claim @cursor == seat and @seats == old @seats and @crossed_out == old @crossed_out
 
   @cursor = seat
 }
@@ -58,6 +67,8 @@ pub fn Guess.place(edit self, habit: Habit, seat: Size) {
     other == seat or @seats[other] == if card == habit { (old @seats)[seat] } else { card }
   }
 
+  claim keeps_other_crosses(habit, old @crossed_out, @crossed_out)
+
   if @seats.find(habit) is some(from) { @seats.swap(from, seat) } else { @seats[seat] = habit }
   @crossed_out.retain(other => other != habit)
   @cursor = if @seats[seat..].find(none) is some(ahead) {
@@ -69,10 +80,13 @@ pub fn Guess.place(edit self, habit: Habit, seat: Size) {
 
 // A click on a card sends it to the cursor, or takes it back if it's there already.
 pub fn Guess.pick(edit self, habit: Habit) {
+  claim keeps_other_crosses(habit, old @crossed_out, @crossed_out)
+
   if @seats[@cursor] == habit { @unseat(habit) } else { @place(habit, @cursor) }
 }
 
 pub fn Guess.unseat(edit self, habit: Habit) {
+  claim @crossed_out == old @crossed_out
   claim every at, card in old @seats {
     @seats[at] == if card == habit { none } else { card }
   }
@@ -83,6 +97,10 @@ pub fn Guess.unseat(edit self, habit: Habit) {
 }
 
 pub fn Guess.toggle_crossed_out(edit self, habit: Habit) {
+  claim @crossed_out.has(habit) != (old @crossed_out).has(habit)
+  claim keeps_other_crosses(habit, old @crossed_out, @crossed_out)
+  claim every at, card in old @seats { card == habit or @seats[at] == card }
+
   if @crossed_out.has(habit) {
     @crossed_out.retain(other => other != habit)
   } else {
