@@ -17,12 +17,17 @@ import ./play
 import ./stage { Stage }
 import ./words
 
-// Nothing on the page saves except by changing the sheet of the puzzle that's open.
+// Every save goes through one function.
 claim never uses Storage.set except [play.change]
 
-// Neither of these can be taken back, so the player is asked first.
-claim before play.start_over(_) { dialog.confirm returned true }
-claim before play.give_up(_) { dialog.confirm returned true }
+// Neither of these can be taken back, so the player is first asked about that very thing.
+claim before play.start_over(_) {
+  dialog.confirm(title: "Erase this puzzle's belts and stars?") returned true
+}
+
+claim before play.give_up(_) {
+  dialog.confirm(title: "Give up and see the diners?") returned true
+}
 
 var shows_menu = false
 var shows_help = false
