@@ -8,6 +8,13 @@ pub fn read_progress(text: Str) -> Progress? {
     every _, sheet in progress.sheets { sheet.guess_fits() }
   }
 
+  // A save that's sound loses nothing.
+  claim if json.try_decode<Progress>(text) is some(whole) {
+    result is some(progress) and every key, sheet in whole.sheets {
+      not sheet.guess_fits() or progress.sheets.get(key) == sheet
+    }
+  }
+
   found = json.try_decode<Progress>(text) else try salvage(text)
   var progress = Progress {}
   for key, sheet in found.sheets { progress.sheets[key] = mended(sheet) }
