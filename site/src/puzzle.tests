@@ -21,7 +21,7 @@ fn belts_to_solve(puzzle: Puzzle) -> Int {
 }
 
 test "each night has one answer, which can be found within par" {
-  puzzle = nights[each(0..10)].puzzle
+  puzzle = nights[each(0..nights.size)].puzzle
   expect belts_to_solve(puzzle) <= puzzle.par
 }
 
@@ -65,7 +65,7 @@ fn checksum_of_deals(party: Party, count: Size) -> Int {
 }
 
 test "a night uses each card once, and its hand's order gives no seat away" {
-  puzzle = nights[each(0..10)].puzzle
+  puzzle = nights[each(0..nights.size)].puzzle
   expect puzzle.hand == Habit.all.filter(habit => puzzle.hand.has(habit))
   expect Set.of(puzzle.seating).size == puzzle.seating.size
 }
