@@ -1,17 +1,9 @@
 import test_tabs { BrowserTab, css, open_tab, wait }
-import ./screen { answer, drawn, give_up, load, seated, send, storage_key }
+import ./screen { answer, drawn, give_up, load, seated, send, stars_in_menu, storage_key }
 
 with test_tabs
 
 const first_release_save: [u8] = embed "first_release_save.json"
-
-// The stars that the menu shows for each night.
-fn stars_in_menu(tab: BrowserTab) -> List<Int> {
-  tab.click("Puzzles")
-  stars = List.filled_by(10, at => tab.count(css(".nights a:nth-child({at + 1}) .earned")))
-  tab.click("Close")
-  stars
-}
 
 test "a reload keeps the cards, and doesn't take back a belt that's on its way" {
   tab = open_tab("/?night=4")

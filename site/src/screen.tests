@@ -50,3 +50,16 @@ pub fn give_up(tab: BrowserTab) {
   tab.click("Give up")
   tab.click("Show me")
 }
+
+pub fn start_over(tab: BrowserTab) {
+  tab.click("Start over")
+  tab.click("Erase")
+}
+
+// The stars that the menu shows for each night.
+pub fn stars_in_menu(tab: BrowserTab) -> List<Int> {
+  tab.click("Puzzles")
+  stars = List.filled_by(10, at => tab.count(css(".nights a:nth-child({at + 1}) .earned")))
+  tab.click("Close")
+  stars
+}
