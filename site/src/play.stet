@@ -26,7 +26,7 @@ pub live game = @sheet.game
 pub live guess = @sheet.guess
 pub live is_playing = @game.outcome == :playing
 
-pub fn stars(night: NightNumber) -> Int { @saved.value.stars(night) }
+pub fn stars(night: NightNumber) -> Int { @saved.value.stars(:night(night)) }
 
 // These two give none if the move wasn't made.
 pub fn send(plates: [Dish]) -> Size? {

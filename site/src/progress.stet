@@ -36,6 +36,9 @@ pub fn Progress.change<R: Owned>(
   // Whatever is done to one puzzle, every other keeps its belts, cards and stars.
   claim every other: Booking { other == booking or @sheet(other) == (old self).sheet(other) }
 
+  // Nothing that a player does takes a star away.
+  claim @stars(booking) >= (old self).stars(booking)
+
   // A change is refused just when it would land on another game, and then nothing changes.
   spec current = (old self).sheet(booking) else blank
   claim (result is none) == (current.game != seen)
@@ -45,8 +48,8 @@ pub fn Progress.change<R: Owned>(
   some(make_change(edit @sheets.get_or_insert(booking.key(), blank)))
 }
 
-pub fn Progress.stars(self, night: NightNumber) -> Int {
-  sheet = @sheet(:night(night)) else return 0
+pub fn Progress.stars(self, booking: Booking) -> Int {
+  sheet = @sheet(booking) else return 0
   sheet.game.stars()
 }
 
@@ -60,7 +63,7 @@ pub fn Progress.next_night(self) -> NightNumber {
   claim result == nights.size or not @is_solved(result)
 
   for night in 1..nights.size {
-    if @stars(night) == 0 { return night }
+    if @stars(:night(night)) == 0 { return night }
   }
 
   nights.size
