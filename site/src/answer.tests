@@ -79,13 +79,13 @@ test "each diner has their own face, and gets a plate only when it reaches them"
   expect [1, 2, 3].map(seat => drawn(tab, "#diner-{seat} .helpings")) == ["S", "", ""]
 }
 
-test "a finished puzzle takes no plates, and starting over stops its replay" {
+test "a finished puzzle takes no plates, and starting over stops the belt that's being watched" {
   tab = open_tab("/?night=1")
   send(tab, "ES")
   give_up(tab)
   for key in ["s", "1", "s"] { tab.press(key) }
   expect drawn(tab, ".belt") == "E." and tab.count(css(".entry")) == 1
-  for button in ["Watch belt 1", "Start over", "Erase"] { tab.click(button) }
+  for button in ["Watch belt 1", "Start over", "Replay"] { tab.click(button) }
   tab.press("2")
   expect drawn(tab, ".belt") == "S"
 }

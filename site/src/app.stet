@@ -22,7 +22,7 @@ claim never uses Storage.set except [play.change]
 
 // Neither of these can be taken back, so the player is first asked about that very thing.
 claim before play.start_over(_) {
-  dialog.confirm(title: "Erase this puzzle's belts and stars?") returned true
+  dialog.confirm(title: "Start over? Your belts are erased, and your stars are kept.") returned true
 }
 
 claim before play.give_up(_) {

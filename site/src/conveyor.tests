@@ -12,11 +12,11 @@ test "taking off the last plate empties the belt, even after a wrong answer" {
   expect drawn(tab, ".belt") == ""
 }
 
-test "a replay stops when another tab starts the puzzle over" {
+test "a belt that's being watched stops when another tab starts the puzzle over" {
   (one, other) = (open_tab("/?night=1"), open_tab("/?night=1"))
   send(one, "ES")
   give_up(one)
-  for button in ["Start over", "Erase"] { other.click(button) }
+  for button in ["Start over", "Replay"] { other.click(button) }
   expect one.is_enabled("Add salmon")
 }
 

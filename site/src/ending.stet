@@ -12,8 +12,8 @@ action start_over() {
 
   seen = play.game
   if await dialog.confirm(
-    "Erase this puzzle's belts and stars?",
-    accept: "Erase",
+    "Start over? Your belts are erased, and your stars are kept.",
+    accept: "Replay",
     is_destructive: true,
   ) {
     if play.start_over(seen) { conveyor.clear() }
@@ -24,7 +24,7 @@ pub view Ending() {
   belts = play.game.belts_used().with_noun("belt", "belts")
 
   <div class="ending" id="ending" tabindex="-1">
-    <Stars count={play.game.stars()}/>
+    <Stars count={play.game.best_stars()}/>
     <div>
       <h2>
         if play.game.outcome == :solved {

@@ -20,16 +20,22 @@ pub type Outcome = playing | solved | given_up
 // A rejection names the round whose belt shows that the seating is wrong.
 pub type Verdict = accepted | rejected(round: Size)
 
+pub type StarCount = Int where 0 <= it <= 3
+
 pub type Game {
   pub readonly puzzle: Puzzle,
   pub readonly rounds: List<Round> = [],
   pub readonly outcome: Outcome = :playing,
+  // The most that this puzzle's earlier games earned, or none if this is its first.
+  pub readonly earlier_stars: StarCount? = none,
 }
   // Appetites are fresh: what came back depends on that belt's plates, and on no earlier belt.
   claim every round in @rounds { round.returned == serve(@puzzle.seating, round.plates) }
-  // The diners stay put, the notebook only grows, and a finished game stays as it ended.
+  // The diners and earlier stars stay put, the notebook only grows, and a finished game stays as
+  // it ended.
   claim every method {
     identical(@puzzle, old @puzzle)
+      and @earlier_stars == old @earlier_stars
       and @rounds.size >= old @rounds.size
       and @rounds[..old @rounds.size] == old @rounds
       and (old @outcome == :playing or identical(self, old self))
@@ -41,8 +47,17 @@ pub Game is Json
 
 pub fn Game.new(take puzzle: Puzzle) -> Game {
   claim result.puzzle == puzzle and result.rounds.is_empty() and result.outcome == :playing
+  claim result.earlier_stars is none
 
   Game { puzzle }
+}
+
+// The game that follows this one when the player starts over.
+pub fn Game.replay(self) -> Game {
+  claim result.puzzle == @puzzle and result.rounds.is_empty() and result.outcome == :playing
+  claim result.earlier_stars == @best_stars()
+
+  Game { puzzle: copy @puzzle, earlier_stars: @best_stars() }
 }
 
 // Sends a belt round, and returns its place in `rounds`. One that was sent before isn't counted
@@ -126,7 +141,8 @@ pub fn Game.belts_used(self) -> Int {
   @rounds.sum(round => if round.refutes is none { 1 } else { wrong_seating_cost })
 }
 
-pub fn Game.stars(self) -> Int {
+// What this game has earned by itself.
+fn Game.stars(self) -> StarCount {
   // The page counts the saved nights' stars as it opens.
   claim never panics
 
@@ -139,6 +155,9 @@ pub fn Game.stars(self) -> Int {
   belts = @belts_used()
   if belts <= @puzzle.par { 3 } else if belts - 2 <= @puzzle.par { 2 } else { 1 }
 }
+
+// The puzzle's stars, which are the most that any of its games has earned.
+pub fn Game.best_stars(self) -> StarCount { max(@stars(), @earlier_stars else 0) }
 
 // How many seatings fit the evidence before any belt, and then after each one.
 pub fn Game.suspect_counts(self) -> List<Int> {

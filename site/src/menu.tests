@@ -15,17 +15,17 @@ test "the nights lead one to the next, and then to walk-ins" {
   expect seated(tab) == ["?", "?", "?", "?", "?"]
 }
 
-test "the menu shows each night's stars, until it's started over" {
+test "the menu shows each night's stars, even once it's started over" {
   tab = open_tab("/?night=2")
   for belt in ["E", "S", "P"] { send(tab, belt) }
   answer(tab, ["Cat", "Owl"])
   tab.click("Puzzles")
   expect tab.name_of(css(".nights a:nth-child(2) .stars")) == "2 of 3 stars"
   expect tab.count(css(".nights .earned")) == 2
-  for button in ["Close", "Start over", "Erase"] { tab.click(button) }
+  for button in ["Close", "Start over", "Replay"] { tab.click(button) }
   expect seated(tab) == ["?", "?"] and tab.count(css(".entry")) == 0
   tab.click("Puzzles")
-  expect tab.count(css(".nights .earned")) == 0
+  expect tab.count(css(".nights .earned")) == 2
 }
 
 test "a moving belt stays with its own puzzle" {

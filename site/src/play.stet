@@ -49,7 +49,7 @@ pub fn judge() -> Verdict? {
 
 // These two take the game that the player was asked about, and give false if it has changed since.
 pub fn give_up(seen: Game) -> Bool { change(seen, it => it.game.give_up()) is not none }
-pub fn start_over(seen: Game) -> Bool { change(seen, it => it = Sheet(it.game.puzzle)) is not none }
+pub fn start_over(seen: Game) -> Bool { change(seen, it => it.start_over()) is not none }
 
 pub fn point_at(seat: Size) { change_guess(it => it.point_at(seat)) }
 pub fn pick(habit: Habit) { change_guess(it => it.pick(habit)) }

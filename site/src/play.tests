@@ -36,7 +36,7 @@ fn open_before(button: Str, history: History) -> BrowserTab {
   match button {
     "Send the belt" => load(tab, "S")
     "Show me" => tab.click("Give up")
-    "Erase" => tab.click("Start over")
+    "Replay" => tab.click("Start over")
     else => {}
   }
 
@@ -48,7 +48,7 @@ test "a move changes the game that the player chose it for, and no other" {
     (History.another_belt, "Send the belt"),
     (History.another_belt, "Lift the curtain"),
     (History.one_belt, "Show me"),
-    (History.given_up, "Erase"),
+    (History.given_up, "Replay"),
   )
 
   newest = each(History.all)
@@ -60,7 +60,7 @@ test "a move changes the game that the player chose it for, and no other" {
 }
 
 test "a yes is about the game that was on the screen when the question was asked" {
-  (seen, button) = each((History.one_belt, "Show me"), (History.given_up, "Erase"))
+  (seen, button) = each((History.one_belt, "Show me"), (History.given_up, "Replay"))
   tab = open_before(button, seen)
   tab.store(:local, storage_key, save_after(:another_belt))
   tab.click(button)

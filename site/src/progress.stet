@@ -13,6 +13,15 @@ pub fn Sheet.new(take puzzle: Puzzle) -> Sheet {
   Sheet { game: Game(puzzle), guess: Guess(puzzle.seating.size) }
 }
 
+pub fn Sheet.start_over(edit self) {
+  claim @game == (old @game).replay()
+  claim @guess.seats.size == @game.puzzle.seating.size and @guess.crossed_out.is_empty()
+  claim every card in @guess.seats { card is none }
+
+  @game = @game.replay()
+  @guess = Guess(@game.puzzle.seating.size)
+}
+
 // Whether the guess has this puzzle's seats, and only its cards in them.
 pub fn Sheet.guess_fits(self) -> Bool {
   @guess.seats.size == @game.puzzle.seating.size
@@ -50,11 +59,12 @@ pub fn Progress.change<R: Owned>(
 
 pub fn Progress.stars(self, booking: Booking) -> Int {
   sheet = @sheet(booking) else return 0
-  sheet.game.stars()
+  sheet.game.best_stars()
 }
 
 spec fn Progress.is_solved(self, night: NightNumber) -> Bool {
-  @sheet(:night(night)) is some(sheet) and sheet.game.outcome == :solved
+  @sheet(:night(night)) is some(sheet)
+    and (sheet.game.outcome == :solved or (sheet.game.earlier_stars else 0) >= 1)
 }
 
 // The first night that isn't solved, or the last if they all are.

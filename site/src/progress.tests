@@ -63,7 +63,7 @@ test "a night keeps its stars when another night's save can't be read" {
   expect stars_in_menu(tab) == [3, 0, 0, 0, 0, 0, 0, 0, 0, 0]
 }
 
-test "starting over asks first, and erases that puzzle alone" {
+test "starting over asks first, and erases only that puzzle's game" {
   tab = open_tab("/?party=three&deal=2")
   send(tab, "CEP")
   tab.visit("/?night=1")
@@ -73,9 +73,10 @@ test "starting over asks first, and erases that puzzle alone" {
   tab.click("Next night")
   answer(tab, ["Cat", "Owl"])
   for button in ["Start over", "Cancel"] { tab.click(button) }
+  expect tab.is_visible("Solved in 0 belts!")
   expect stars_in_menu(tab) == [2, 3, 0, 0, 0, 0, 0, 0, 0, 0]
-  for button in ["Start over", "Erase"] { tab.click(button) }
-  expect stars_in_menu(tab) == [2, 0, 0, 0, 0, 0, 0, 0, 0, 0]
+  for button in ["Start over", "Replay"] { tab.click(button) }
+  expect stars_in_menu(tab) == [2, 3, 0, 0, 0, 0, 0, 0, 0, 0]
 
   // The same diners are still there.
   answer(tab, ["Cat", "Owl"])
@@ -135,10 +136,11 @@ test "a yes to erasing one game doesn't erase the next, which another tab has be
   (one, other) = (open_tab("/?night=2"), open_tab("/?night=2"))
   give_up(one)
   one.click("Start over")
-  for button in ["Start over", "Erase"] { other.click(button) }
+  for button in ["Start over", "Replay"] { other.click(button) }
   answer(other, ["Cat", "Owl"])
-  one.click("Erase")
+  one.click("Replay")
   expect stars_in_menu(other)[1] == 3
+  expect other.texts(css(".ending h2")) == ["Solved in 0 belts!"]
 }
 
 test "a tab that missed a fresh start isn't charged for a try that it shows to be free" {

@@ -53,7 +53,7 @@ pub fn give_up(tab: BrowserTab) {
 
 pub fn start_over(tab: BrowserTab) {
   tab.click("Start over")
-  tab.click("Erase")
+  tab.click("Replay")
 }
 
 // The stars that the menu shows for each night.

@@ -102,7 +102,7 @@ test "the curtain is down until the puzzle ends, and falls again when it's start
   expect is_lifted(tab)
   tab.reload()
   expect is_lifted(tab)
-  for button in ["Start over", "Erase"] { tab.click(button) }
+  for button in ["Start over", "Replay"] { tab.click(button) }
   expect not is_lifted(tab)
 }
 
