@@ -35,3 +35,11 @@ test "a night that's started over keeps its stars, and still counts as solved" {
   tab.visit("/")
   expect tab.is_visible("Night 2: Who Sat First?")
 }
+
+test "copying the answer after giving up earns one star" {
+  tab = open_tab("/?night=2")
+  give_up(tab)
+  start_over(tab)
+  answer(tab, ["Cat", "Owl"])
+  expect stars_in_menu(tab)[1] == 1
+}
