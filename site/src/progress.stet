@@ -48,6 +48,11 @@ pub fn Progress.change<R: Owned>(
   // Nothing that a player does takes a star away.
   claim @stars(booking) >= (old self).stars(booking)
 
+  // Diners can't be unseen, and once they've been shown, stars can rise only from none to one.
+  claim if (old self).has_shown_diners(booking) {
+    @has_shown_diners(booking) and @stars(booking) <= max((old self).stars(booking), 1)
+  }
+
   // A change is refused just when it would land on another game, and then nothing changes.
   spec current = (old self).sheet(booking) else blank
   claim (result is none) == (current.game != seen)
@@ -60,6 +65,12 @@ pub fn Progress.change<R: Owned>(
 pub fn Progress.stars(self, booking: Booking) -> Int {
   sheet = @sheet(booking) else return 0
   sheet.game.best_stars()
+}
+
+// The curtain goes up whenever a game ends.
+spec fn Progress.has_shown_diners(self, booking: Booking) -> Bool {
+  @sheet(booking) is some(sheet)
+    and (sheet.game.outcome != :playing or sheet.game.earlier_stars is not none)
 }
 
 spec fn Progress.is_solved(self, night: NightNumber) -> Bool {
