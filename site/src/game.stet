@@ -52,13 +52,15 @@ pub fn Game.new(take puzzle: Puzzle) -> Game {
   Game { puzzle }
 }
 
-// The game that follows this one when the player starts over.
+// The game that follows this one when the player starts over, having seen the diners.
 pub fn Game.replay(self) -> Game {
   claim result.puzzle == @puzzle and result.rounds.is_empty() and result.outcome == :playing
   claim result.earlier_stars == @best_stars()
 
   Game { puzzle: copy @puzzle, earlier_stars: @best_stars() }
 }
+
+pub fn Game.is_replay(self) -> Bool { @earlier_stars is not none }
 
 // Sends a belt round, and returns its place in `rounds`. One that was sent before isn't counted
 // again, since it can only come back the same.
@@ -147,11 +149,13 @@ fn Game.stars(self) -> StarCount {
   claim never panics
 
   spec is_won = @outcome == :solved
+  spec won_first_game = is_won and @earlier_stars is none
   claim 0 <= result <= 3 and (result >= 1) == is_won
-  claim (result >= 2) == (is_won and score(@rounds) <= @puzzle.par + 2)
-  claim (result == 3) == (is_won and score(@rounds) <= @puzzle.par)
+  claim (result >= 2) == (won_first_game and score(@rounds) <= @puzzle.par + 2)
+  claim (result == 3) == (won_first_game and score(@rounds) <= @puzzle.par)
 
   if @outcome != :solved { return 0 }
+  if @is_replay() { return 1 }
   belts = @belts_used()
   if belts <= @puzzle.par { 3 } else if belts - 2 <= @puzzle.par { 2 } else { 1 }
 }

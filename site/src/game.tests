@@ -48,6 +48,16 @@ test "stars go by how far the belts are over par" {
   expect game.stars() == stars
 }
 
+test "a won replay earns one star, under par or over it" {
+  var game = game_of([:cat])
+  game.give_up()
+  game = game.replay()
+  for size in 1..=each(0, 2, 3, 5) { _ = game.send(List.filled(size, Dish.egg)) }
+  expect game.best_stars() == 0
+  _ = game.judge([:cat])
+  expect game.best_stars() == 1
+}
+
 test "each belt narrows the suspects" {
   var game = game_of([:cat, :fox])
   _ = game.send(plates_of("S"))
