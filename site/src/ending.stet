@@ -27,10 +27,12 @@ pub view Ending() {
     <Stars count={play.game.best_stars()}/>
     <div>
       <h2>
-        if play.game.outcome == :solved {
-          "Solved in {belts}!"
-        } else {
+        if play.game.outcome != :solved {
           "You gave up after {belts}."
+        } else if play.game.is_replay() {
+          "Solved on a replay in {belts}."
+        } else {
+          "Solved in {belts}!"
         }
       </h2>
       <p>"Par is {play.game.puzzle.par}."</p>

@@ -39,6 +39,11 @@ pub view Help(on.close) {
       "answered with a belt that disproves it, which counts as {wrong_seating_cost}. Trying cards "
       "against your notebook is free."
     </p>
+    <p>
+      "Once you start over, you've seen the diners, so every later game is a replay. Winning one "
+      "earns one star, however many belts it takes, and giving up earns none. A puzzle keeps the "
+      "most stars that any of its games has earned."
+    </p>
     <details class="wide-only">
       <summary>"Keys"</summary>
       <shortcuts.Sheet commands={keys.commands}/>

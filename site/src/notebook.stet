@@ -20,6 +20,9 @@ pub view Notebook() {
         " · par {play.game.puzzle.par}"
       </p>
     </header>
+    if play.is_playing and play.game.is_replay() {
+      <p class="replay">"Replay: a win earns one star."</p>
+    }
     if play.game.rounds.is_empty() {
       if play.is_playing {
         <BlankPage suspects={@suspects[0]}/>

@@ -80,7 +80,7 @@ test "starting over asks first, and erases only that puzzle's game" {
 
   // The same diners are still there.
   answer(tab, ["Cat", "Owl"])
-  expect tab.is_visible("Solved in 0 belts!")
+  expect tab.is_visible("Solved on a replay in 0 belts.")
   tab.visit("/?party=three&deal=2")
   expect drawn(tab, "#belt-1 .sent") == "CEP"
 }
@@ -139,8 +139,8 @@ test "a yes to erasing one game doesn't erase the next, which another tab has be
   for button in ["Start over", "Replay"] { other.click(button) }
   answer(other, ["Cat", "Owl"])
   one.click("Replay")
-  expect stars_in_menu(other)[1] == 3
-  expect other.texts(css(".ending h2")) == ["Solved in 0 belts!"]
+  expect stars_in_menu(other)[1] == 1
+  expect other.texts(css(".ending h2")) == ["Solved on a replay in 0 belts."]
 }
 
 test "a tab that missed a fresh start isn't charged for a try that it shows to be free" {

@@ -4,6 +4,8 @@ import ./screen { answer, drawn, give_up, seated, send, stars_in_menu, start_ove
 
 with test_tabs
 
+const replay_note = "Replay: a win earns one star."
+
 // What the ending says, and how many stars it shows.
 fn ending_of(tab: BrowserTab) -> (Text, Int) {
   (tab.texts(css(".ending h2")).join(""), tab.count(css(".ending .earned")))
@@ -38,8 +40,49 @@ test "a night that's started over keeps its stars, and still counts as solved" {
 
 test "copying the answer after giving up earns one star" {
   tab = open_tab("/?night=2")
+  expect not tab.is_visible(replay_note)
   give_up(tab)
   start_over(tab)
+  expect tab.has_text(css(".notebook"), replay_note)
   answer(tab, ["Cat", "Owl"])
+  expect ending_of(tab) == ("Solved on a replay in 0 belts.", 1)
+  expect not tab.is_visible(replay_note)
   expect stars_in_menu(tab)[1] == 1
+}
+
+test "a replay that takes fewer belts leaves the first game's stars" {
+  tab = open_tab("/?night=1")
+  for belt in ["E", "S"] { send(tab, belt) }
+  answer(tab, ["Fox"])
+  expect ending_of(tab) == ("Solved in 2 belts!", 2)
+  start_over(tab)
+  send(tab, "E")
+  expect tab.is_visible(replay_note)
+  answer(tab, ["Fox"])
+  expect ending_of(tab) == ("Solved on a replay in 1 belt.", 2)
+}
+
+test "a night that's given up twice is unsolved until a replay is won, even after a reload" {
+  tab = open_tab("/?night=1")
+  give_up(tab)
+  start_over(tab)
+  give_up(tab)
+  expect ending_of(tab) == ("You gave up after 0 belts.", 0)
+  expect stars_in_menu(tab)[0] == 0 and not tab.is_visible(replay_note)
+  tab.visit("/")
+  expect tab.is_visible("Night 1: A Lone Regular")
+
+  start_over(tab)
+  tab.reload()
+  answer(tab, ["Fox"])
+  expect ending_of(tab) == ("Solved on a replay in 0 belts.", 1)
+  tab.visit("/")
+  expect tab.is_visible("Night 2: Who Sat First?")
+}
+
+test "the help explains replays under Scoring" {
+  tab = open_tab("/")
+  tab.click("How to play")
+  help = tab.texts(css(".sheet-of-paper")).join("")
+  expect help.cut_text("Scoring").1 is some(scoring) and scoring.contains("is a replay")
 }

@@ -1,6 +1,7 @@
 .notebook header, .entry footer { display: flex; align-items: center; justify-content: space-between; gap: 8px }
 .notebook > ol { display: grid; gap: 8px; margin: 8px 0 0; padding: 0; list-style: none }
 .score { padding: 3px 12px; border-radius: 20px; background: var(--indigo); color: white; font-size: 0.9rem }
+.replay { margin-top: 4px; color: var(--indigo); font-size: 0.875rem; font-weight: 600 }
 
 .blank-page { margin-top: 8px; padding: 16px; border: 2px dashed var(--edge); border-radius: 12px }
 .blank-page ol { display: grid; gap: 8px; margin: 10px 0 0; padding-left: 20px }
