@@ -3,7 +3,7 @@ import test_tabs { BrowserTab, css, open_blank_tab, open_tab }
 import ./booking { Booking }
 import ./helpers { plates_of }
 import ./progress { Sheet }
-import ./screen { answer, send, storage_key }
+import ./screen { answer, send, stars_in_menu, start_over, storage_key }
 
 const started: List<Booking> = [:night(1), :night(2), :walk_in(:three, 1)]
 
@@ -81,4 +81,21 @@ test "a puzzle whose save has lost a seat can still be won" with test_tabs {
 test "the page opens when a saved par is absurd" with test_tabs {
   tab = open_save([solved(:night(1)).replace(`"par":1`, `"par":` + "{Int.min_value()}")], "/")
   expect tab.is_visible("Night 2: Who Sat First?")
+}
+
+test "a replay whose save has lost a seat is still a replay, with its stars" with test_tabs {
+  tab = open_save([solved(:night(1)), solved(:night(2))], "/?night=2")
+  start_over(tab)
+  edit_save(tab, `"seats":[null,null]`, `"seats":[null]`)
+  expect tab.is_visible("Replay: a win earns one star.") and stars_in_menu(tab)[1] == 3
+}
+
+test "a replay that can't be read starts afresh as a first game, with no notice" with test_tabs {
+  tab = open_save([solved(:night(1)), solved(:night(2))], "/?night=1")
+  start_over(tab)
+  edit_save(tab, `"earlier_stars":3`, each(`"earlier_stars":4`, `"earlier_stars":-1`))
+  tab.reload()
+  expect tab.screen() == open_tab("/?night=1", browser: "unused").screen()
+  answer(tab, ["Fox"])
+  expect tab.is_visible("Solved in 0 belts!") and stars_in_menu(tab)[..2] == [3, 3]
 }
