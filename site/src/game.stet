@@ -145,7 +145,6 @@ pub fn Game.belts_used(self) -> Int {
 
 // What this game has earned by itself.
 fn Game.stars(self) -> StarCount {
-  // The page counts the saved nights' stars as it opens.
   claim never panics
 
   spec is_won = @outcome == :solved
@@ -161,7 +160,15 @@ fn Game.stars(self) -> StarCount {
 }
 
 // The puzzle's stars, which are the most that any of its games has earned.
-pub fn Game.best_stars(self) -> StarCount { max(@stars(), @earlier_stars else 0) }
+pub fn Game.best_stars(self) -> StarCount {
+  // The page counts the saved nights' stars as it opens.
+  claim never panics
+
+  claim result == @stars() or result == @earlier_stars
+  claim result >= @stars() and if @earlier_stars is some(earlier) { result >= earlier }
+
+  max(@stars(), @earlier_stars else 0)
+}
 
 // How many seatings fit the evidence before any belt, and then after each one.
 pub fn Game.suspect_counts(self) -> List<Int> {
