@@ -26,6 +26,10 @@ pub view Help(on.close) {
       <li>
         "A card goes to the glowing seat. To swap two, click one's seat and the other's card."
       </li>
+      <li>
+        "While a seat is empty, the notebook tries only the cards before it. A “?” is a missing "
+        "plate that they don't take, and so leave to a later seat."
+      </li>
     </ul>
     <h2>"The order matters"</h2>
     <p>"The Cat takes every salmon, and the Fox takes whatever follows an egg roll."</p>
@@ -60,7 +64,7 @@ view Example(seating: [Habit]) {
     <Meals
       title="Who"
       round={Round { plates, returned: serve(seating, plates) }}
-      seating={seating}
+      seats={seating.map(habit => some(habit))}
     />
   </div>
 }

@@ -1,6 +1,6 @@
 // The record of every belt, beside what the player's own seating would have done with it.
 import icons { Icon }
-import ./belt { eater }
+import ./comparison { compare, meal_at }
 import ./conveyor
 import ./faces { FaceIcon }
 import ./game { Round, wrong_seating_cost }
@@ -66,9 +66,13 @@ view Entry(index: Size, round: Round, suspects: Int) {
     } else {
       <Strip title="Back" kind="back" row={round.returned}/>
       if play.is_playing {
-        <Findings round={round} seating={play.guess.seating()} suspects={suspects}/>
+        <Findings round={round} seats={play.guess.seats} suspects={suspects}/>
       } else {
-        <Meals title="Who" round={round} seating={play.game.puzzle.seating}/>
+        <Meals
+          title="Who"
+          round={round}
+          seats={play.game.puzzle.seating.map(habit => some(habit))}
+        />
       }
     }
   </li>
@@ -103,31 +107,35 @@ pub view Strip(title: Str, kind: Literal, row: [Dish?]) {
   </div>
 }
 
-view Findings(round: Round, seating: [Habit], suspects: Int) {
-  if not seating.is_empty() { <Meals title="Yours" round={round} seating={seating}/> }
+view Findings(round: Round, seats: [Habit?], suspects: Int) {
+  finding = compare(round, seats)
+
+  if finding != :nothing_to_compare { <Meals title="Yours" round={round} seats={seats}/> }
   <footer>
     <span class="suspects">{words.describe_suspects(suspects)}</span>
-    if seating.is_empty() {
-      <span>"Seat a card to compare"</span>
-    } else if round.fits(seating) {
-      <strong class="fit agrees">"✓ Yours matches"</strong>
-    } else {
-      <strong class="fit">"✗ Yours differs"</strong>
+    match finding {
+      :nothing_to_compare => <span>"Fill seat 1 to compare"</span>
+      :no_clash => <strong class="fit so-far">"No clash so far"</strong>
+      :matches => <strong class="fit agrees">"✓ Yours matches"</strong>
+      :differs => <strong class="fit">"✗ Yours differs"</strong>
     }
   </footer>
 }
 
-// Who in this seating would eat each plate, with a mark wherever that isn't what happened.
-pub view Meals(title: Str, round: Round, seating: [Habit]) {
+// Who in these seats would eat each plate, with a mark wherever that isn't what happened.
+pub view Meals(title: Str, round: Round, seats: [Habit?]) {
   <div class="strip">
     <span>{title}</span>
     <div class="meals">
       for at, dish in round.plates key at {
-        diner = eater(seating, round.plates, at).map(seat => seating[seat])
-        differs = (diner is none) == (round.returned[at] is none)
-        meal = words.describe_meal(dish, diner, differs)
-        <span class.differs={differs} role="img" aria-label={meal} data-tip={meal}>
-          if diner is some(habit) { <FaceIcon habit={habit}/> } else { <PlateIcon place={dish}/> }
+        meal = meal_at(round, seats, at)
+        label = words.describe_meal(dish, meal)
+        <span class.differs={meal.is_marked} role="img" aria-label={label} data-tip={label}>
+          match meal.fate {
+            :taken_by(habit) => <FaceIcon habit={habit}/>
+            :untaken => <PlateIcon place={dish}/>
+            :taken_later => <span class="later">"?"</span>
+          }
         </span>
       }
     </div>

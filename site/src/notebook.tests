@@ -1,6 +1,6 @@
 // The hidden diners here are Mouse, Bear and Fox, and the spare cards are Cat and Owl.
 import test_tabs { BrowserTab, css, open_tab, wait }
-import ./screen { answer, caption, drawn, give_up, load, send }
+import ./screen { answer, caption, drawn, give_up, load, seat, send }
 
 with test_tabs
 
@@ -32,15 +32,64 @@ test "a belt's result is held back until it has come round" {
 test "the player's seating is compared with each belt, plate by plate" {
   tab = open_tab("/?night=4")
   send(tab, "CCC")
-  tab.click("Owl")
+  for card in ["Owl", "Cat", "Fox"] { tab.click(card) }
   expect meal(tab, 1) == "Nobody takes the cucumber, but it was eaten"
   expect meal(tab, 3) == "Owl takes the cucumber, but it came back"
   expect tab.texts(css(".fit")) == ["✗ Yours differs"]
   tab.click("Bear")
   expect meal(tab, 1) == "Bear takes the cucumber"
   expect tab.count(css(".differs")) == 1 and tab.count(css(".differs [data-face=owl]")) == 1
-  tab.click("Empty seat 1")
+  for button in ["Empty seat 1", "Mouse"] { tab.click(button) }
   expect tab.texts(css(".fit")) == ["✓ Yours matches"]
+}
+
+// The "Yours" row of the only entry, with a "!" after whatever is marked.
+fn yours(tab: BrowserTab) -> Text {
+  List
+    .filled_by(tab.count(css(".meals > *")), at => {
+      cell = ".meals > :nth-child({at + 1})"
+      shown = if tab.count(css("{cell} [data-face]")) == 1 {
+        tab.attribute(css("{cell} [data-face]"), "data-face") else panic("not a face")
+      } else {
+        drawn(tab, cell) + tab.texts(css(cell)).join("")
+      }
+
+      if tab.count(css("{cell}.differs")) == 1 { "{shown}!" } else { shown }
+    })
+    .join(" ")
+}
+
+test "while a seat is empty, only the cards before it are compared" {
+  (cards, row, finding) = each(
+    (["", ""], "", "Fill seat 1 to compare"),
+    (["", "Owl"], "", "Fill seat 1 to compare"),
+    (["Cat", ""], "cat C C ?", "No clash so far"),
+    (["Owl", ""], "? C owl! ?", "✗ Yours differs"),
+    (["Cat", "Fox"], "cat C C C!", "✗ Yours differs"),
+    (["Cat", "Owl"], "cat C C owl", "✓ Yours matches"),
+  )
+
+  tab = open_tab("/?night=2")
+  send(tab, "SCCC")
+  expect drawn(tab, "#belt-1 .back") == ".CC."
+  for at, card in cards {
+    if card != "" { seat(tab, card, at + 1) }
+  }
+
+  expect yours(tab) == row and tab.is_visible("Yours") == (row != "")
+  expect tab.texts(css(".entry footer > :last-child")) == [finding]
+}
+
+test "a card beyond an empty seat takes nothing, and each question mark names its own dish" {
+  tab = open_tab("/?night=4")
+  send(tab, "ESPCESPC")
+  expect drawn(tab, "#belt-1 .back") == "...CE.P."
+  seat(tab, "Mouse", 1)
+  seat(tab, "Fox", 3)
+  expect yours(tab) == "? mouse ? C E ? P ?"
+  expect tab.texts(css(".fit")) == ["No clash so far"]
+  expect meal(tab, 1) == "A later seat took the egg roll"
+  expect meal(tab, 6) == "A later seat took the salmon"
 }
 
 test "a belt can be loaded again, and costs nothing unless it's changed" {

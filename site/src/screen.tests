@@ -46,6 +46,12 @@ pub fn answer(tab: BrowserTab, cards: [Str]) {
   tab.click("Lift the curtain")
 }
 
+// Puts a card in an empty seat, which is counted from one.
+pub fn seat(tab: BrowserTab, card: Str, number: Int) {
+  tab.press_in("Seat {number}, empty", "enter")
+  tab.press_in(card, "enter")
+}
+
 pub fn give_up(tab: BrowserTab) {
   tab.click("Give up")
   tab.click("Show me")

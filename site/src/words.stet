@@ -1,4 +1,5 @@
 // Belts and seatings in words.
+import ./comparison { Meal }
 import ./habits { Dish, Habit }
 
 pub fn describe_row(row: [Dish?]) -> Text {
@@ -17,11 +18,14 @@ pub fn describe_suspects(count: Int) -> Text {
   if count == 1 { "Only 1 seating is left" } else { "{count.with_commas()} seatings are left" }
 }
 
-// `differs` says that the real diners did otherwise.
-pub fn describe_meal(dish: Dish, diner: Habit?, differs: Bool) -> Text {
-  meal = "{diner?.title else "Nobody"} takes the {dish.label}"
-  if not differs { return meal }
-  if diner is none { "{meal}, but it was eaten" } else { "{meal}, but it came back" }
+pub fn describe_meal(dish: Dish, meal: Meal) -> Text {
+  match meal.fate {
+    :taken_by(diner) if meal.is_marked => "{diner.title} takes the {dish.label}, but it came back"
+    :taken_by(diner) => "{diner.title} takes the {dish.label}"
+    :untaken if meal.is_marked => "Nobody takes the {dish.label}, but it was eaten"
+    :untaken => "Nobody takes the {dish.label}"
+    :taken_later => "A later seat took the {dish.label}"
+  }
 }
 
 pub fn describe_seating(seating: [Habit]) -> Text { seating.map(habit => habit.title).join(", ") }

@@ -14,6 +14,7 @@
 .refutes { color: var(--red); font-size: 0.8125rem }
 .fit { color: var(--red) }
 .fit.agrees { color: var(--green) }
+.fit.so-far { color: var(--indigo) }
 
 .strip { display: grid; grid-template-columns: 38px 1fr; align-items: center; max-width: 30rem; padding: 2px 0 }
 .strip > span { color: var(--faint-ink); font-size: 0.75rem }
@@ -23,4 +24,5 @@
 .meals > span { display: grid; place-items: center; min-height: 36px; border-radius: 7px }
 .meals .face-icon { width: 34px; max-width: 100% }
 .meals .plate-icon { opacity: 0.45 }
+.later { color: var(--faint-ink); font: 700 1.25rem var(--font-heading) }
 .differs { background: #fbdcd3; box-shadow: inset 0 0 0 1.5px var(--red) }
