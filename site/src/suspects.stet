@@ -1,4 +1,4 @@
-// Counting the seatings that could still be behind the curtain.
+// Counting and listing the seatings that could still be behind the curtain.
 import ./belt { Row, left_by, pass_diner, past }
 import ./habits { Dish, Habit }
 
@@ -70,6 +70,24 @@ pub fn count_suspects(cards: [Habit], seats: Size, clues: [Clue]) -> Int {
 
   proof count_by_first_seat(cards, seats, clues, cards.size)
   count
+}
+
+// The seatings that `count_suspects` counts. Building them is slower, so only a hint does.
+pub fn list_suspects(cards: [Habit], seats: Size, clues: [Clue]) -> List<List<Habit>> {
+  claim result == seatings(cards, seats).filter(seating => explains(seating, clues))
+
+  if seats == 0 {
+    return if clues.all(clue => clue.arriving == clue.returned) { [[]] } else { [] }
+  }
+
+  var found = List<List<Habit>>()
+  for habit in cards {
+    downstream = past_diner(habit, clues) else continue
+    rests = list_suspects(cards.filter(other => other != habit), seats - 1, downstream)
+    found.append(rests.map(rest => [habit] + rest))
+  }
+
+  found
 }
 
 spec fn are_downstream_of(habit: Habit, clues: [Clue], next: [Clue]) -> Bool {

@@ -14,15 +14,16 @@ test "a belt rules out the seatings that would have left something else" {
   expect count_suspects([:cat, :fox, :owl], 2, [clue]) == 3
 }
 
-test "the count is the same as trying every seating" (seed: Int) {
+test "the count and the list are the same as trying every seating" (seed: Int) {
   var rng = random.new(seed)
   hand = rng.sample(Habit.all, 6)
   real = rng.sample(hand, rng.between(1, 4))
   belts = List.filled_by(rng.between(1, 3), _ => random_belt(edit rng))
-  expected = all_seatings(hand, real.size).count(seating => {
+  expected = all_seatings(hand, real.size).filter(seating => {
     belts.all(plates => serve(seating, plates) == serve(real, plates))
   })
 
   clues = belts.map(plates => Clue(plates, serve(real, plates)))
-  expect count_suspects(hand, real.size, clues) == expected
+  expect count_suspects(hand, real.size, clues) == expected.size
+  expect list_suspects(hand, real.size, clues) == expected
 }
