@@ -16,19 +16,21 @@ pub spec fn rules_one_out(plates: [Dish], left: [List<Habit>]) -> Bool {
   }
 }
 
+pub spec fn are_all_alike(left: [List<Habit>]) -> Bool {
+  every seating in left {
+    every plates: List<Dish> {
+      plates.size > belt_length or past(seating, plates) == past(left[0], plates)
+    }
+  }
+}
+
 // The same seatings always get the same belt. It's none if no belt can tell any two of them apart.
 pub fn suggest_belt(left: [List<Habit>]) -> List<Dish>? {
   claim if result is some(plates) {
     1 <= plates.size <= belt_length and rules_one_out(plates, left)
   }
 
-  claim if result is none {
-    every seating in left {
-      every plates: List<Dish> {
-        plates.size > belt_length or past(seating, plates) == past(left[0], plates)
-      }
-    }
-  }
+  claim if result is none { are_all_alike(left) }
 
   first = try left.first()
   idea = best_idea(left)
