@@ -1,9 +1,13 @@
-// One puzzle as it's played: the belts that have gone round, and how it ended.
+// One puzzle as it's played: the belts that have gone round, the hints, and how it ended.
 import json { Json }
 import ./belt { Row, belt_length, past, serve }
+import ./guess { Guess }
 import ./habits { Dish, Habit }
+import ./hint { Hint, choose_hint, is_first_to_apply }
 import ./puzzle { Puzzle }
-import ./suspects { Clue, count_fitting, count_of_belts, count_suspects }
+import ./suspects {
+  Clue, count_fitting, count_of_belts, count_suspects, fits_all, list_suspects, seatings,
+}
 import ./verdict { telling_belt }
 
 // A wrong seating earns a belt of evidence. If that cost only one, guessing would beat cooking.
@@ -14,6 +18,9 @@ pub data Round { plates: List<Dish>, returned: Row, refutes: List<Habit>? = none
   where 1 <= plates.size <= belt_length
 
 pub fn Round.fits(self, seating: [Habit]) -> Bool { serve(seating, @plates) == @returned }
+
+// A hint that was paid for, when the notebook had this many belts.
+pub data Note { hint: Hint, belts_before: Size } where not hint.is_free()
 
 pub type Outcome = playing | solved | given_up
 
@@ -28,9 +35,19 @@ pub type Game {
   pub readonly outcome: Outcome = :playing,
   // The most that this puzzle's earlier games earned, or none if this is its first.
   pub readonly earlier_stars: StarCount? = none,
+  pub readonly notes: List<Note> = [],
 }
   // Appetites are fresh: what came back depends on that belt's plates, and on no earlier belt.
   claim every round in @rounds { round.returned == serve(@puzzle.seating, round.plates) }
+  // A hint in the notebook is true of the real diners, and has its place among the belts.
+  claim every note in @notes {
+    note.hint.is_true_of(@puzzle.seating) and note.belts_before <= @rounds.size
+  }
+  // No hint is paid for twice.
+  // allow(slow-guard): A puzzle has at most 54 hints that name a card, and the others follow belts.
+  claim every later in 0..@notes.size {
+    every earlier in 0..later { @notes[earlier].hint != @notes[later].hint }
+  }
   // The diners and earlier stars stay put, the notebook only grows, and a finished game stays as
   // it ended.
   claim every method {
@@ -38,16 +55,19 @@ pub type Game {
       and @earlier_stars == old @earlier_stars
       and @rounds.size >= old @rounds.size
       and @rounds[..old @rounds.size] == old @rounds
+      and @notes.size >= old @notes.size
+      and @notes[..old @notes.size] == old @notes
       and (old @outcome == :playing or identical(self, old self))
   }
 
 pub Round is Json
+pub Note is Json
 pub Outcome is Json
 pub Game is Json
 
 pub fn Game.new(take puzzle: Puzzle) -> Game {
   claim result.puzzle == puzzle and result.rounds.is_empty() and result.outcome == :playing
-  claim result.earlier_stars is none
+  claim result.earlier_stars is none and result.notes.is_empty()
 
   Game { puzzle }
 }
@@ -55,9 +75,9 @@ pub fn Game.new(take puzzle: Puzzle) -> Game {
 // The game that follows this one when the player starts over, having seen the diners.
 pub fn Game.replay(self) -> Game {
   claim result.puzzle == @puzzle and result.rounds.is_empty() and result.outcome == :playing
-  claim result.earlier_stars == @best_stars()
+  claim result.earlier_stars == @best_stars() and result.notes.is_empty()
 
-  Game { puzzle: copy @puzzle, earlier_stars: @best_stars() }
+  Game { puzzle: copy @puzzle, earlier_stars: @best_stars(), notes: [] }
 }
 
 pub fn Game.is_replay(self) -> Bool { @earlier_stars is not none }
@@ -68,12 +88,12 @@ pub fn Game.send(edit self, plates: [Dish]) -> Size {
   proved require @outcome == :playing
   require 1 <= plates.size <= belt_length
   claim result < @rounds.size and @rounds[result].plates == plates
-  claim identical(@puzzle, old @puzzle) and @outcome == :playing
+  claim identical(@puzzle, old @puzzle) and @outcome == :playing and @notes == old @notes
 
   // A new belt is written after the others and costs one. A repeat changes nothing.
   spec is_repeat = any round in old @rounds { round.plates == plates }
   claim @rounds == if is_repeat { old @rounds } else { old @rounds + [@rounds[result]] }
-  claim score(@rounds) == score(old @rounds) + if is_repeat { 0 } else { 1 }
+  claim @score() == old @score() + if is_repeat { 0 } else { 1 }
 
   if @rounds.find_where(round => round.plates == plates) is some(earlier) { return earlier }
   @rounds.push(Round { plates, returned: serve(@puzzle.seating, plates) })
@@ -99,13 +119,13 @@ pub fn Game.judge(edit self, seating: [Habit]) -> Verdict {
   }
 
   claim @outcome == if result == :accepted { Outcome.solved } else { Outcome.playing }
-  claim identical(@puzzle, old @puzzle)
+  claim identical(@puzzle, old @puzzle) and @notes == old @notes
 
   // A win is free, and so is a seating that the notebook already disproves. Any other costs two,
   // and its belt is written after the others.
   spec is_disproved = any round in old @rounds { serve(seating, round.plates) != round.returned }
   spec is_free = result == :accepted or is_disproved
-  claim score(@rounds) == score(old @rounds) + if is_free { 0 } else { 2 }
+  claim @score() == old @score() + if is_free { 0 } else { 2 }
   claim if is_free {
     @rounds == old @rounds
   } else {
@@ -124,23 +144,77 @@ pub fn Game.judge(edit self, seating: [Habit]) -> Verdict {
   :rejected(@rounds.size - 1)
 }
 
+// Gives a hint, and writes it down if it has a price and is new.
+pub fn Game.ask(edit self, guess: Guess) -> Hint {
+  proved require @outcome == :playing
+  require guess.seats.size == @puzzle.seating.size
+
+  // Only an edited save can seat a habit twice, and a hint about it could be false.
+  require every at, habit in @puzzle.seating { not @puzzle.seating[..at].has(habit) }
+
+  claim result == (old self).hint_for(guess)
+  claim @rounds == old @rounds and @outcome == :playing
+
+  // A hint is true of the real diners, and the player's seating is only approved if it's theirs.
+  claim result.is_true_of(@puzzle.seating)
+  claim if result == :only_one_left { guess.seats == @puzzle.seating.map(habit => some(habit)) }
+  claim if result is :try_belt(plates) {
+    any other in old @left() { past(other, plates) != past(@puzzle.seating, plates) }
+  }
+
+  // A new hint of the first four kinds is written after the others and costs one. Any other is
+  // free.
+  spec is_free = (result is :only_one_left | :all_alike)
+    or any note in old @notes { note.hint == result }
+  claim @score() == old @score() + if is_free { 0 } else { 1 }
+  claim if is_free {
+    @notes == old @notes
+  } else {
+    @notes == old @notes + [Note { hint: result, belts_before: @rounds.size }]
+  }
+
+  hint = @hint_for(guess)
+  if not hint.is_free() and not @notes.any(note => note.hint == hint) {
+    @notes.push(Note { hint, belts_before: @rounds.size })
+  }
+
+  hint
+}
+
+// The seatings that fit every belt in the notebook.
+spec fn Game.left(self) -> List<List<Habit>> {
+  seatings(@puzzle.hand, @puzzle.seating.size).filter(seating => {
+    fits_all(seating, @rounds.map(round => round.plates), @rounds.map(round => round.returned))
+  })
+}
+
+// This is private, so that the page can't get a hint without paying for it.
+fn Game.hint_for(self, guess: Guess) -> Hint {
+  proved require guess.seats.size == @puzzle.seating.size
+  proved require every at, habit in @puzzle.seating { not @puzzle.seating[..at].has(habit) }
+  claim is_first_to_apply(result, @puzzle.hand, @left(), guess)
+
+  clues = @rounds.map(round => Clue(round.plates, round.returned))
+  choose_hint(@puzzle.hand, list_suspects(@puzzle.hand, @puzzle.seating.size, clues), guess)
+}
+
 pub fn Game.give_up(edit self) {
   claim @outcome == if old @outcome == :solved { Outcome.solved } else { Outcome.given_up }
-  claim @rounds == old @rounds
+  claim @rounds == old @rounds and @notes == old @notes
 
   if @outcome == :playing { @outcome = :given_up }
 }
 
-// Every belt counts, and one that disproves a seating counts again.
-pub spec fn score(rounds: [Round]) -> Int {
-  rounds.size + rounds.count(round => round.refutes is not none)
+// Every belt and paid hint counts, and a belt that disproves a seating counts again.
+pub spec fn Game.score(self) -> Int {
+  @rounds.size + @rounds.count(round => round.refutes is not none) + @notes.size
 }
 
 // The score, in which lower is better.
 pub fn Game.belts_used(self) -> Int {
-  claim result == score(@rounds)
+  claim result == @score()
 
-  @rounds.sum(round => if round.refutes is none { 1 } else { wrong_seating_cost })
+  @rounds.sum(round => if round.refutes is none { 1 } else { wrong_seating_cost }) + @notes.size
 }
 
 // What this game has earned by itself.
@@ -150,8 +224,8 @@ fn Game.stars(self) -> StarCount {
   spec is_won = @outcome == :solved
   spec won_first_game = is_won and @earlier_stars is none
   claim 0 <= result <= 3 and (result >= 1) == is_won
-  claim (result >= 2) == (won_first_game and score(@rounds) <= @puzzle.par + 2)
-  claim (result == 3) == (won_first_game and score(@rounds) <= @puzzle.par)
+  claim (result >= 2) == (won_first_game and @score() <= @puzzle.par + 2)
+  claim (result == 3) == (won_first_game and @score() <= @puzzle.par)
 
   if @outcome != :solved { return 0 }
   if @is_replay() { return 1 }

@@ -1,4 +1,6 @@
-import ./helpers { plates_of, spell }
+import random
+import ./helpers { all_seatings, plates_of, spell }
+import ./puzzle { random_belt }
 
 fn game_of(seating: [Habit]) -> Game {
   Game(Puzzle { hand: [:cat, :fox, :owl, :frog], seating, par: 2 })
@@ -64,4 +66,77 @@ test "each belt narrows the suspects" {
   _ = game.send(plates_of("EP"))
   _ = game.send(plates_of("ESE"))
   expect game.suspect_counts() == [12, 6, 2, 1]
+}
+
+test "a hint costs one the first time, and counts against the stars" {
+  var game = game_of([:cat]), guess = Guess(1)
+  _ = game.send(plates_of("S"))
+  guess.place(:fox, 0)
+  for _ in 0..2 {
+    expect game.ask(guess) == :not_in_seat(:fox, 0) and game.belts_used() == 2
+  }
+
+  expect game.ask(Guess(1)) == :in_seat(:cat, 0) and game.belts_used() == 3
+  expect game.ask(guess) == :not_in_seat(:fox, 0) and game.belts_used() == 3
+  guess.place(:cat, 0)
+  expect game.ask(guess) == :only_one_left and game.belts_used() == 3
+  _ = game.judge([:cat])
+  expect game.stars() == 2 and game.notes.size == 2 and game.replay().belts_used() == 0
+}
+
+// The ticket's list, read word for word. None stands for a suggested belt.
+fn model_hint(hand: [Habit], left: [List<Habit>], guess: Guess) -> Hint? {
+  var hints = List<Hint>()
+  for seat, card in guess.seats {
+    if card is some(habit) and left.count(seating => seating.find(habit) == seat) == 0 {
+      hints.push(:not_in_seat(habit, seat))
+    }
+  }
+
+  for habit in hand.filter(card => guess.crossed_out.has(card)) {
+    if left.count(seating => seating.has(habit)) == left.size { hints.push(:dining(habit)) }
+  }
+
+  for seat, card in guess.seats {
+    if card is none and Set.of(left.map(seating => seating[seat])).size == 1 {
+      hints.push(:in_seat(left[0][seat], seat))
+    }
+  }
+
+  if left.size == 1 { hints.push(:only_one_left) }
+  hints.first()
+}
+
+test "a hint matches a model, and is the same whoever is behind the curtain" (seed: Int) {
+  var rng = random.new(seed)
+
+  // Some belt tells apart any two seatings of these cards.
+  hand = rng.sample([Habit.fox, Habit.bear, Habit.owl, Habit.panda, Habit.pig], 5)
+  real = rng.sample(hand, rng.between(1, 3))
+  belts = List.filled_by(rng.below(3), _ => rng.sample(random_belt(edit rng), rng.between(1, 8)))
+  left = all_seatings(hand, real.size).filter(seating => {
+    belts.all(plates => serve(seating, plates) == serve(real, plates))
+  })
+
+  var guess = Guess(real.size)
+  for habit in rng.sample(hand, rng.below(3)) { guess.toggle_crossed_out(habit) }
+  for seat, habit in real {
+    if rng.chance(0.5) {
+      guess.place(if rng.chance(0.7) { habit } else { hand[seat] }, seat)
+    }
+  }
+
+  [hint, twin] = [real, left[rng.below(left.size)]].map(seating => {
+    var game = Game(Puzzle { hand, seating, par: 2 })
+    for plates in belts { _ = game.send(plates) }
+    game.ask(guess)
+  }) else never
+
+  expect hint == twin and hint.is_true_of(real)
+  if hint is :try_belt(plates) {
+    expect model_hint(hand, left, guess) is none
+    expect Set.of(left.map(seating => serve(seating, plates))).size > 1
+  } else {
+    expect model_hint(hand, left, guess) == hint
+  }
 }
