@@ -1,6 +1,7 @@
 // The hand of habit cards.
 import icons { Icon }
 import ./answer { Advice, AnswerButtons }
+import ./asking { CurrentHint, HintButton }
 import ./carrying
 import ./faces { FaceIcon }
 import ./habits { Habit }
@@ -13,8 +14,12 @@ pub view Hand() {
         <h2>"Who's dining?"</h2>
         if play.is_playing { <p class="advice" role="status"><Advice/></p> }
       </div>
-      if play.is_playing { <AnswerButtons/> }
+      if play.is_playing {
+        <HintButton/>
+        <AnswerButtons/>
+      }
     </header>
+    <CurrentHint/>
     <ul>
       for habit in play.game.puzzle.hand { <Card habit={habit}/> }
     </ul>

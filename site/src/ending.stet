@@ -22,6 +22,7 @@ action start_over() {
 
 pub view Ending() {
   belts = play.game.belts_used().with_noun("belt", "belts")
+  hints = play.game.notes.size
 
   <div class="ending" id="ending" tabindex="-1">
     <Stars count={play.game.best_stars()}/>
@@ -36,6 +37,7 @@ pub view Ending() {
         }
       </h2>
       <p>"Par is {play.game.puzzle.par}."</p>
+      if hints > 0 { <p>"You took {hints.with_noun("hint", "hints")}."</p> }
     </div>
     <button class="ghost" on.click={start_over()}>"Start over"</button>
     <WayOn/>

@@ -6,6 +6,7 @@ import ./booking { Booking, NightNumber, from_query }
 import ./game { Game, Verdict }
 import ./guess { Guess }
 import ./habits { Dish, Habit }
+import ./hint { Hint }
 import ./progress { Progress, Sheet }
 import ./saves { read_progress }
 
@@ -28,7 +29,7 @@ pub live is_playing = @game.outcome == :playing
 
 pub fn stars(night: NightNumber) -> Int { @saved.value.stars(:night(night)) }
 
-// These two give none if the move wasn't made.
+// These three give none if the move wasn't made.
 pub fn send(plates: [Dish]) -> Size? {
   try change(@game, it => if it.game.outcome == :playing {
     some(it.game.send(plates))
@@ -42,6 +43,16 @@ pub fn judge() -> Verdict? {
   seating = @guess.seating()
   try change(@game, it => if it.game.outcome == :playing {
     some(it.game.judge(seating))
+  } else {
+    none
+  })
+}
+
+pub fn ask() -> Hint? {
+  // The hint is for the cards on this tab's screen.
+  on_screen = @guess
+  try change(@game, it => if it.game.outcome == :playing {
+    some(it.game.ask(on_screen))
   } else {
     none
   })

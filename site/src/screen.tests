@@ -52,6 +52,16 @@ pub fn seat(tab: BrowserTab, card: Str, number: Int) {
   tab.press_in(card, "enter")
 }
 
+pub fn score(tab: BrowserTab) -> Text { tab.texts(css(".score strong")).join("") }
+
+// What the hint by the button says.
+pub fn hint_shown(tab: BrowserTab) -> Text { tab.texts(css(".current-hint p")).join("") }
+
+pub fn take_hint(tab: BrowserTab) -> Text {
+  tab.click("Hint (+1 belt)")
+  hint_shown(tab)
+}
+
 pub fn give_up(tab: BrowserTab) {
   tab.click("Give up")
   tab.click("Show me")

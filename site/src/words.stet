@@ -1,6 +1,7 @@
-// Belts and seatings in words.
+// Belts, seatings and hints in words.
 import ./comparison { Meal }
 import ./habits { Dish, Habit }
+import ./hint { Hint }
 
 pub fn describe_row(row: [Dish?]) -> Text {
   row.map(place => Text(place?.label else "gap")).join(", ")
@@ -29,3 +30,14 @@ pub fn describe_meal(dish: Dish, meal: Meal) -> Text {
 }
 
 pub fn describe_seating(seating: [Habit]) -> Text { seating.map(habit => habit.title).join(", ") }
+
+pub fn describe_hint(hint: Hint) -> Text {
+  match hint {
+    :not_in_seat(habit, seat) => "{habit.title} can't be in seat {seat + 1}."
+    :dining(habit) => "{habit.title} is dining tonight."
+    :in_seat(habit, seat) => "Seat {seat + 1} must be {habit.title}."
+    :try_belt(_) => "Try this belt."
+    :only_one_left => "Your seating is the only one left."
+    :all_alike => "No belt tells apart the seatings that are left, so any of them wins."
+  }
+}

@@ -6,6 +6,11 @@
 .lift { height: 42px; background: var(--indigo); color: white }
 .lift:enabled:hover { background: #32529a }
 
+.hint { border-radius: 10px; background: #fdf0c8; box-shadow: 0 0 0 1px var(--gold) }
+.hint p { font-weight: 600 }
+.current-hint .hint { display: flex; flex-wrap: wrap; align-items: center; gap: 4px 12px; margin-bottom: 10px; padding: 8px 12px }
+.current-hint .strip { flex: 1 1 20rem }
+
 .face-icon { display: block; height: auto }
 .rule { display: block; color: var(--faint-ink); font-size: 0.8125rem; font-weight: 400; line-height: 1.25 }
 

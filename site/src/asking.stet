@@ -1,0 +1,56 @@
+// The button that asks for a hint, and how a hint is drawn.
+import icons { Icon }
+import widgets/toasts
+import ./conveyor
+import ./game { Game }
+import ./habits { Dish, Habit }
+import ./hint { Hint }
+import ./notebook { Strip }
+import ./play
+import ./words
+
+// A hint, and how things stood once it had been given.
+data Asked { hint: Hint, game: Game, seats: List<Habit?> }
+
+var asked: Asked? = none
+
+// The hint by the button goes when the game moves on. A free one is about the player's seats, so
+// it goes when they change too.
+live current = if @asked is some(asked)
+    and asked.game == play.game
+    and (not asked.hint.is_free() or asked.seats == play.guess.seats) {
+  some(asked.hint)
+} else {
+  none
+}
+
+fn ask() {
+  notes_before = play.game.notes.size
+  hint = play.ask() else return
+  if not hint.is_free() and play.game.notes.size == notes_before {
+    toasts.show("That hint is already in your notebook, so it's free.")
+  }
+
+  @asked = Asked { hint, game: play.game, seats: play.guess.seats }
+}
+
+// A belt is recorded before it moves, so a hint could give away what's yet to come back.
+pub view HintButton() {
+  <button class="ghost" disabled={conveyor.is_moving} on.click={ask()}>
+    <Icon name={icons.lightbulb}/>"Hint (+1 belt)"
+  </button>
+}
+
+pub view CurrentHint() {
+  <div class="current-hint" role="status">
+    if @current is some(hint) {
+      <div class="hint">
+        <p>{words.describe_hint(hint)}</p>
+        if hint is :try_belt(plates) {
+          <Strip title="Try" kind="suggested" row={plates.map(dish => some(dish))}/>
+          <button class="small" on.click={conveyor.load_again(plates)}>"Load it"</button>
+        }
+      </div>
+    }
+  </div>
+}
