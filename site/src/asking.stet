@@ -1,13 +1,12 @@
-// The button that asks for a hint, and how a hint is drawn.
+// The button that asks for a hint, and the hint that appears by it.
 import icons { Icon }
 import widgets/toasts
 import ./conveyor
 import ./game { Game }
-import ./habits { Dish, Habit }
+import ./habits { Habit }
 import ./hint { Hint }
-import ./notebook { Strip }
+import ./notebook { HintText }
 import ./play
-import ./words
 
 // A hint, and how things stood once it had been given.
 data Asked { hint: Hint, game: Game, seats: List<Habit?> }
@@ -44,13 +43,7 @@ pub view HintButton() {
 pub view CurrentHint() {
   <div class="current-hint" role="status">
     if @current is some(hint) {
-      <div class="hint">
-        <p>{words.describe_hint(hint)}</p>
-        if hint is :try_belt(plates) {
-          <Strip title="Try" kind="suggested" row={plates.map(dish => some(dish))}/>
-          <button class="small" on.click={conveyor.load_again(plates)}>"Load it"</button>
-        }
-      </div>
+      <div class="hint"><HintText hint={hint} is_in_notebook={false}/></div>
     }
   </div>
 }

@@ -1,10 +1,12 @@
-// The record of every belt, beside what the player's own seating would have done with it.
+// The record of every belt, beside what the player's own seating would have done with it, and of
+// every paid hint.
 import icons { Icon }
 import ./comparison { compare, meal_at }
 import ./conveyor
 import ./faces { FaceIcon }
 import ./game { Round, wrong_seating_cost }
 import ./habits { Dish, Habit }
+import ./hint { Hint }
 import ./play
 import ./sushi { PlateIcon }
 import ./words
@@ -32,8 +34,10 @@ pub view Notebook() {
     }
     <ol reversed>
       for index in reverse 0..play.game.rounds.size {
+        <Notes belts_before={index + 1}/>
         <Entry index={index} round={play.game.rounds[index]} suspects={@suspects[index + 1]}/>
       }
+      <Notes belts_before={0}/>
     </ol>
   </section>
 }
@@ -47,6 +51,33 @@ view BlankPage(suspects: Int) {
       <li><strong>"Seat the cards"</strong> " that explain them, and lift the curtain."</li>
     </ol>
   </div>
+}
+
+// The hints that were paid for when the notebook had this many belts, newest first.
+view Notes(belts_before: Size) {
+  for at, note in reverse play.game.notes key at {
+    if note.belts_before == belts_before {
+      <li class="hint"><HintText hint={note.hint} is_in_notebook={true}/></li>
+    }
+  }
+}
+
+pub view HintText(hint: Hint, is_in_notebook: Bool) {
+  <p><Icon name={icons.lightbulb}/>{words.describe_hint(hint)}</p>
+  if hint is :try_belt(plates) {
+    row = plates.map(dish => some(dish))
+    if play.is_playing {
+      // The notebook may have several of these buttons.
+      <button
+        class="ghost small"
+        aria-label={if is_in_notebook { "Load it: {words.describe_row(row)}" }}
+        on.click={conveyor.load_again(plates)}
+      >
+        <Icon name={icons.rotate_ccw}/>"Load it"
+      </button>
+    }
+    <Strip title="Try" kind="suggested" row={row}/>
+  }
 }
 
 view Entry(index: Size, round: Round, suspects: Int) {

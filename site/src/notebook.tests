@@ -1,6 +1,6 @@
 // The hidden diners here are Mouse, Bear and Fox, and the spare cards are Cat and Owl.
 import test_tabs { BrowserTab, css, open_tab, wait }
-import ./screen { answer, caption, drawn, give_up, load, seat, send }
+import ./screen { answer, caption, drawn, give_up, load, seat, send, take_hint }
 
 with test_tabs
 
@@ -183,4 +183,44 @@ test "an entry's rows read from left to right, with each plate in its own column
   expect sent[0] < sent[1] < sent[2] < sent[3]
   expect back == sent and yours == sent
   expect [1, 2, 3, 4].map(at => drawn(tab, ".meals > :nth-child({at})")) == ["", "E", "P", "C"]
+}
+
+test "paid hints are written among the belts, newest first, and stay when the game ends" {
+  tab = open_tab("/?night=2")
+  _ = take_hint(tab)
+  suggested = drawn(tab, ".current-hint .suggested")
+  send(tab, "SCCC")
+  _ = take_hint(tab)
+  seat(tab, "Cat", 1)
+  _ = take_hint(tab)
+  send(tab, "E")
+  seat(tab, "Owl", 2)
+  expect take_hint(tab) == "Your seating is the only one left."
+
+  written: List<Text> = [
+    "Belt 2",
+    "Seat 2 must be Owl.",
+    "Seat 1 must be Cat.",
+    "Belt 1",
+    "Try this belt.",
+  ]
+  expect tab.texts(css(".entry h3, .notebook .hint p")) == written
+  tab.click(css(".notebook .hint button"))
+  expect suggested != "" and drawn(tab, ".belt") == suggested
+
+  give_up(tab)
+  expect tab.texts(css(".entry h3, .notebook .hint p")) == written
+  expect drawn(tab, ".notebook .suggested") == suggested
+  expect tab.count(css(".hint button, .current-hint .hint")) == 0
+}
+
+test "a belt that's suggested again after another was sent is still paid for only once" {
+  tab = open_tab("/?night=2")
+  _ = take_hint(tab)
+
+  // None of these cards takes a lone cucumber, so it rules nothing out.
+  send(tab, "C")
+  expect take_hint(tab) == "Try this belt."
+  expect tab.texts(css(".score strong, .entry h3, .notebook .hint p"))
+    == ["2 belts", "Belt 1", "Try this belt."]
 }

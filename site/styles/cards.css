@@ -6,10 +6,7 @@
 .lift { height: 42px; background: var(--indigo); color: white }
 .lift:enabled:hover { background: #32529a }
 
-.hint { border-radius: 10px; background: #fdf0c8; box-shadow: 0 0 0 1px var(--gold) }
-.hint p { font-weight: 600 }
-.current-hint .hint { display: flex; flex-wrap: wrap; align-items: center; gap: 4px 12px; margin-bottom: 10px; padding: 8px 12px }
-.current-hint .strip { flex: 1 1 20rem }
+.current-hint .hint { margin-bottom: 10px }
 
 .face-icon { display: block; height: auto }
 .rule { display: block; color: var(--faint-ink); font-size: 0.8125rem; font-weight: 400; line-height: 1.25 }
@@ -52,6 +49,11 @@
 }
 
 .cross-out:hover, .cross-out[aria-pressed="true"] { background: none; color: var(--red) }
+
+/* There's room here for a suggested belt on one line, with its button last. */
+@media (min-width: 801px) {
+  .current-hint button { order: 1 }
+}
 
 @media (max-width: 600px) {
   .hand header div { flex-basis: 100% }

@@ -16,6 +16,10 @@
 .fit.agrees { color: var(--green) }
 .fit.so-far { color: var(--indigo) }
 
+.hint { display: flex; flex-wrap: wrap; align-items: center; justify-content: space-between; margin: 0; padding: 4px 12px; border-radius: 10px; background: #fdf0c8; box-shadow: 0 0 0 1px var(--edge) }
+.hint p { display: flex; align-items: center; gap: 6px; min-height: 32px; font-weight: 600 }
+.hint .strip { flex-basis: 100% }
+
 .strip { display: grid; grid-template-columns: 38px 1fr; align-items: center; max-width: 30rem; padding: 2px 0 }
 .strip > span { color: var(--faint-ink); font-size: 0.75rem }
 .strip > div { display: grid; grid-template-columns: repeat(8, minmax(0, 1fr)); gap: 3px }
