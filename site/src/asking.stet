@@ -31,6 +31,7 @@ fn ask() {
   }
 
   @asked = Asked { hint, game: play.game, seats: play.guess.seats }
+  Window.scroll_into_view("current-hint")
 }
 
 // A belt is recorded before it moves, so a hint could give away what's yet to come back.
@@ -41,7 +42,7 @@ pub view HintButton() {
 }
 
 pub view CurrentHint() {
-  <div class="current-hint" role="status">
+  <div class="current-hint" id="current-hint" role="status">
     if @current is some(hint) {
       <div class="hint"><HintText hint={hint} is_in_notebook={false}/></div>
     }

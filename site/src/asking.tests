@@ -128,3 +128,16 @@ test "the hint by the button doesn't follow the cards, outlast its seating or ch
   tab.click(css(".nights a:nth-child(1)"))
   expect tab.is_visible("Night 1: A Lone Regular") and hint_shown(tab) == ""
 }
+
+test "on a small phone, the hint and its button are on the screen together" {
+  tab = open_tab("/?night=4")
+  tab.resize(320, 600)
+  _ = take_hint(tab)
+  wait(1s)
+  for part in [".hand header", ".current-hint"] {
+    box = tab.bounding_box(css(part))
+    expect 0.0 <= box.y and box.y + box.height <= 600.5
+  }
+
+  expect not tab.overflows_horizontally(css("html"))
+}
