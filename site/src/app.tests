@@ -22,6 +22,18 @@ test "the help shows why the order matters" {
   expect tab.count(css(".example")) == 0
 }
 
+test "the help explains the question mark, the hints and their price" {
+  tab = open_tab("/")
+  tab.click("How to play")
+  for sentence in [
+    "A “?” is a missing plate",
+    "A hint goes only by",
+    "Each new hint counts as one belt",
+  ] {
+    expect tab.has_text(css(".sheet-of-paper"), sentence)
+  }
+}
+
 test "with reduced motion, a belt comes back at once" {
   tab = open_tab("/")
   tab.set_reduced_motion(true)

@@ -37,6 +37,16 @@ pub view Help(on.close) {
       <Example seating={[Habit.cat, Habit.fox]}/>
       <Example seating={[Habit.fox, Habit.cat]}/>
     </div>
+    <h2>"Hints"</h2>
+    <p>
+      "A hint goes only by your notebook, your seats and your crosses. It points out a card that "
+      "can't be where you put it, a diner that you crossed out, or a seat that's certain. Failing "
+      "those, it suggests a belt to try."
+    </p>
+    <p>
+      "Each new hint counts as one belt, and sending a suggested belt costs one more. A hint that's "
+      "already in your notebook is free, and so is being told that your seating is the only one left."
+    </p>
     <h2>"Scoring"</h2>
     <p>
       "Stay within par for three stars, or within two more belts for two. A wrong seating is "
