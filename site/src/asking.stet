@@ -8,7 +8,7 @@ import ./hint { Hint }
 import ./notebook { HintText }
 import ./play
 
-// A hint, and how things stood once it had been given.
+// A hint, the game once it had been given, and the seats that it was given for.
 data Asked { hint: Hint, game: Game, seats: List<Habit?> }
 
 var asked: Asked? = none
@@ -24,13 +24,14 @@ live current = if @asked is some(asked)
 }
 
 fn ask() {
-  notes_before = play.game.notes.size
+  // Asking catches up with other tabs, which may have moved the cards.
+  (notes_before, seats) = (play.game.notes.size, play.guess.seats)
   hint = play.ask() else return
   if not hint.is_free() and play.game.notes.size == notes_before {
     toasts.show("That hint is already in your notebook, so it's free.")
   }
 
-  @asked = Asked { hint, game: play.game, seats: play.guess.seats }
+  @asked = Asked { hint, game: play.game, seats }
   Window.scroll_into_view("current-hint")
 }
 

@@ -7,7 +7,7 @@ with test_tabs
 
 const refusal = "Another tab has changed this puzzle, so that move wasn't made."
 
-type History = fresh | one_belt | another_belt | given_up | solved
+type History = fresh | one_belt | another_belt | one_hint | given_up | solved
 
 // The first night, where the fox is hidden and the player has seated the cat.
 fn sheet_after(history: History) -> Sheet {
@@ -17,6 +17,7 @@ fn sheet_after(history: History) -> Sheet {
     :fresh => {}
     :one_belt => _ = night.game.send(plates_of("S"))
     :another_belt => _ = night.game.send(plates_of("C"))
+    :one_hint => _ = night.game.ask(night.guess)
     :given_up => night.game.give_up()
     :solved => _ = night.game.judge([:fox])
   }
@@ -47,6 +48,7 @@ test "a move changes the game that the player chose it for, and no other" {
   (seen, button) = each(
     (History.another_belt, "Send the belt"),
     (History.another_belt, "Lift the curtain"),
+    (History.another_belt, "Hint (+1 belt)"),
     (History.one_belt, "Show me"),
     (History.given_up, "Replay"),
   )

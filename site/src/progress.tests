@@ -175,4 +175,5 @@ test "progress that the first release saved still opens" {
   expect drawn(tab, "#belt-1 .back") == "E..C"
   expect seated(tab) == ["Panda", "?", "?"]
   expect tab.texts(css(".crossed-out strong")) == ["Frog"]
+  expect tab.count(css(".hint")) == 0 and tab.texts(css(".score strong")) == ["1 belt"]
 }

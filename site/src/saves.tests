@@ -1,9 +1,11 @@
 import json
 import test_tabs { BrowserTab, css, open_blank_tab, open_tab }
 import ./booking { Booking }
+import ./game { Note }
 import ./helpers { plates_of }
+import ./hint { Hint }
 import ./progress { Sheet }
-import ./screen { answer, send, stars_in_menu, start_over, storage_key }
+import ./screen { answer, score, send, stars_in_menu, start_over, storage_key, take_hint }
 
 const started: List<Booking> = [:night(1), :night(2), :walk_in(:three, 1)]
 
@@ -98,4 +100,23 @@ test "a replay that can't be read starts afresh as a first game, with no notice"
   expect tab.screen() == open_tab("/?night=1", browser: "unused").screen()
   answer(tab, ["Fox"])
   expect tab.is_visible("Solved in 0 belts!") and stars_in_menu(tab)[..2] == [3, 3]
+}
+
+test "a saved hint that's false, free, repeated or out of place isn't believed" with test_tabs {
+  tab = open_tab("/?night=2")
+  send(tab, "SCCC")
+  _ = take_hint(tab)
+  note = json.encode(Note { hint: :in_seat(:cat, 0), belts_before: 1 })
+  edit_save(
+    tab,
+    note,
+    each(
+      json.encode(Note { hint: :in_seat(:fox, 0), belts_before: 1 }),
+      json.encode(Note { hint: :in_seat(:cat, 0), belts_before: 2 }),
+      note.replace(json.encode(Hint.in_seat(:cat, 0)), json.encode(Hint.only_one_left)),
+      "{note},{note}",
+    ),
+  )
+
+  expect tab.count(css(".hint")) == 0 and score(tab) == "0 belts"
 }
