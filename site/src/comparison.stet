@@ -1,7 +1,7 @@
 // How a seating, which may have empty seats, compares with a belt in the notebook.
 import ./belt { eater, past }
 import ./game { Round }
-import ./habits { Habit }
+import ./habits { Dish, Habit }
 
 // What becomes of a plate. A missing one that no known diner takes may have gone to a later seat.
 pub type Fate = taken_by(Habit) | untaken | taken_later
@@ -22,9 +22,11 @@ fn leading_cards(seats: [Habit?]) -> List<Habit> {
   cards
 }
 
-// Every card that's seated is in its real seat.
-spec fn is_right_so_far(seats: [Habit?], real: [Habit]) -> Bool {
-  seats.size == real.size and every seat, card in seats { card is none or card == real[seat] }
+// These diners left this round, and every card that's seated is one of them, in its own seat.
+spec fn is_right_so_far(seats: [Habit?], real: [Habit], round: Round) -> Bool {
+  round.returned == past(real, round.plates)
+    and seats.size == real.size
+    and every seat, card in seats { card is none or card == real[seat] }
 }
 
 pub fn meal_at(round: Round, seats: [Habit?], at: Size) -> Meal {
@@ -42,7 +44,22 @@ pub fn meal_at(round: Round, seats: [Habit?], at: Size) -> Meal {
     result == Meal { fate: :taken_later, is_marked: false }
   }
 
+  // A player whose cards are all right is never blamed, whichever seats they've filled.
+  claim every real: List<Habit> {
+    not is_right_so_far(seats, real, round) or not result.is_marked
+  }
+
   known = leading_cards(seats)
+  prove every real: List<Habit> {
+    if is_right_so_far(seats, real, round) {
+      (past(known, round.plates)[at] is not none or round.returned[at] is none)
+        and (known.size < seats.size or past(known, round.plates) == round.returned)
+    }
+  } by {
+    prove real[..known.size] == known
+    eaten_stays_eaten(real, known.size, round.plates, at)
+  }
+
   is_missing = round.returned[at] is none
   if eater(known, round.plates, at) is some(seat) {
     Meal { fate: :taken_by(known[seat]), is_marked: not is_missing }
@@ -64,7 +81,15 @@ pub fn compare(round: Round, seats: [Habit?]) -> Finding {
     result == if has_mark { Finding.differs } else { Finding.no_clash }
   }
 
+  claim every real: List<Habit> {
+    not is_right_so_far(seats, real, round) or result != :differs
+  }
+
   known = leading_cards(seats)
+  prove every real: List<Habit> {
+    if is_right_so_far(seats, real, round) and known.size == seats.size { real == known }
+  }
+
   if known.is_empty() { return :nothing_to_compare }
   if known.size == seats.size {
     return if round.fits(known) { :matches } else { :differs }
@@ -77,9 +102,12 @@ pub fn compare(round: Round, seats: [Habit?]) -> Finding {
   :no_clash
 }
 
-// The notebook never blames a player whose cards are all right, whichever seats they've filled.
-pub proof fn right_cards_never_clash(round: Round, seats: [Habit?], real: [Habit]) {
-  require round.returned == past(real, round.plates) and is_right_so_far(seats, real)
-  claim every at in 0..round.plates.size { not meal_at(round, seats, at).is_marked }
-  claim compare(round, seats) != :differs
+// No later seat can put back a plate that the first seats have taken.
+proof fn eaten_stays_eaten(seating: [Habit], passed: Int, plates: [Dish], at: Int) {
+  require 0 <= passed <= seating.size and 0 <= at < plates.size
+  claim past(seating[..passed], plates)[at] is not none or past(seating, plates)[at] is none
+
+  if passed < seating.size {
+    eaten_stays_eaten(seating[..seating.size - 1], passed, plates, at)
+  }
 }

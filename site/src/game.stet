@@ -6,7 +6,8 @@ import ./habits { Dish, Habit }
 import ./hint { Hint, choose_hint, is_first_to_apply }
 import ./puzzle { Puzzle }
 import ./suspects {
-  Clue, count_fitting, count_of_belts, count_suspects, fits_all, list_suspects, seatings,
+  Clue, count_fitting, count_of_belts, count_suspects, fits_all, list_of_belts, list_suspects,
+  none_is_left_out, seatings,
 }
 import ./verdict { telling_belt }
 
@@ -149,17 +150,19 @@ pub fn Game.ask(edit self, guess: Guess) -> Hint {
   proved require @outcome == :playing
   require guess.seats.size == @puzzle.seating.size
 
-  // Only an edited save can seat a habit twice, and a hint about it could be false.
-  require every at, habit in @puzzle.seating { not @puzzle.seating[..at].has(habit) }
-
-  claim result == (old self).hint_for(guess)
   claim @rounds == old @rounds and @outcome == :playing
 
+  spec left = seatings_left(old @puzzle.hand, old @puzzle.seating.size, old @rounds)
+  claim is_first_to_apply(result, @puzzle.hand, left, guess)
+
+  // Help never peeks: a hint depends only on the cards, the belts and the player's guess.
+  claim result == hint_for(@puzzle.hand, old @rounds, guess)
+
   // A hint is true of the real diners, and the player's seating is only approved if it's theirs.
-  claim result.is_true_of(@puzzle.seating)
+  claim left.has(@puzzle.seating) and result.is_true_of(@puzzle.seating)
   claim if result == :only_one_left { guess.seats == @puzzle.seating.map(habit => some(habit)) }
   claim if result is :try_belt(plates) {
-    any other in old @left() { past(other, plates) != past(@puzzle.seating, plates) }
+    any other in left { past(other, plates) != past(@puzzle.seating, plates) }
   }
 
   // A new hint of the first four kinds is written after the others and costs one. Any other is
@@ -173,7 +176,8 @@ pub fn Game.ask(edit self, guess: Guess) -> Hint {
     @notes == old @notes + [Note { hint: result, belts_before: @rounds.size }]
   }
 
-  hint = @hint_for(guess)
+  @check_diners_are_left()
+  hint = hint_for(@puzzle.hand, @rounds, guess)
   if not hint.is_free() and not @notes.any(note => note.hint == hint) {
     @notes.push(Note { hint, belts_before: @rounds.size })
   }
@@ -181,21 +185,46 @@ pub fn Game.ask(edit self, guess: Guess) -> Hint {
   hint
 }
 
-// The seatings that fit every belt in the notebook.
-spec fn Game.left(self) -> List<List<Habit>> {
-  seatings(@puzzle.hand, @puzzle.seating.size).filter(seating => {
-    fits_all(seating, @rounds.map(round => round.plates), @rounds.map(round => round.returned))
+// The seatings that fit every one of these belts.
+spec fn seatings_left(hand: [Habit], seats: Int, rounds: [Round]) -> List<List<Habit>> {
+  seatings(hand, seats).filter(seating => {
+    fits_all(seating, rounds.map(round => round.plates), rounds.map(round => round.returned))
   })
 }
 
-// This is private, so that the page can't get a hint without paying for it.
-fn Game.hint_for(self, guess: Guess) -> Hint {
-  proved require guess.seats.size == @puzzle.seating.size
-  proved require every at, habit in @puzzle.seating { not @puzzle.seating[..at].has(habit) }
-  claim is_first_to_apply(result, @puzzle.hand, @left(), guess)
+// This is private, so that the page gets its hints from `Game.ask`, which charges for them.
+fn hint_for(hand: [Habit], rounds: [Round], guess: Guess) -> Hint {
+  spec left = seatings_left(hand, guess.seats.size, rounds)
+  proved require left.size > 0
+  claim is_first_to_apply(result, hand, left, guess)
+  claim every seating in left { result.is_true_of(seating) }
 
-  clues = @rounds.map(round => Clue(round.plates, round.returned))
-  choose_hint(@puzzle.hand, list_suspects(@puzzle.hand, @puzzle.seating.size, clues), guess)
+  clues = rounds.map(round => Clue(round.plates, round.returned))
+  spec belts = rounds.map(round => round.plates)
+  spec rows = rounds.map(round => round.returned)
+  proof list_of_belts(hand, guess.seats.size, belts, rows, clues)
+  choose_hint(hand, list_suspects(hand, guess.seats.size, clues), guess)
+}
+
+// Only an edited save can fail this, by seating a habit twice. A hint about it could be false.
+fn Game.check_diners_are_left(self) {
+  claim seatings_left(@puzzle.hand, @puzzle.seating.size, @rounds).has(@puzzle.seating)
+
+  for seat, habit in @puzzle.seating {
+    if @puzzle.seating[..seat].has(habit) { panic("a habit is in two seats") }
+  }
+
+  // Game claims this already, but the prover can only use that once `serve` has returned.
+  for round in @rounds {
+    if not round.fits(@puzzle.seating) { panic("a belt doesn't fit its diners") }
+  }
+
+  proof none_is_left_out(@puzzle.hand, @puzzle.seating)
+  prove fits_all(
+    @puzzle.seating,
+    @rounds.map(round => round.plates),
+    @rounds.map(round => round.returned),
+  )
 }
 
 pub fn Game.give_up(edit self) {

@@ -1,4 +1,6 @@
 import random
+import sim
+import tasks
 import ./helpers { all_seatings, plates_of, spell }
 import ./puzzle { random_belt }
 
@@ -139,4 +141,12 @@ test "a hint matches a model, and is the same whoever is behind the curtain" (se
   } else {
     expect model_hint(hand, left, guess) == hint
   }
+}
+
+test "a puzzle that seats a habit twice gets no hint, since it could be false" {
+  sim.allow_panics(1)
+  expect tasks.isolated(() => {
+    var game = game_of([:owl, :owl])
+    game.ask(Guess(2))
+  }) fails tasks.StopReport { .. }
 }

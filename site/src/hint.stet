@@ -77,24 +77,50 @@ pub fn choose_hint(hand: [Habit], left: [List<Habit>], guess: Guess) -> Hint {
   claim every seating in left { result.is_true_of(seating) }
 
   for seat, card in guess.seats {
+    invariant every earlier in 0..seat {
+      if guess.seats[earlier] is some(placed) {
+        any seating in left { seating[earlier] == placed }
+      }
+    }
+
     if card is some(habit) and left.all(seating => seating[seat] != habit) {
       return :not_in_seat(habit, seat)
     }
   }
 
-  for habit in hand {
+  for at, habit in hand {
+    invariant every earlier in hand[..at] { not applies(:dining(earlier), hand, left, guess) }
+
     if guess.crossed_out.has(habit) and left.all(seating => seating.has(habit)) {
+      prove hand.find(habit) == at
+      prove every other: Habit {
+        if hand.find(other) is some(found) and found < at {
+          not applies(:dining(other), hand, left, guess)
+        }
+      }
+
       return :dining(habit)
     }
   }
 
   for seat, habit in left[0] {
+    invariant every earlier in 0..seat {
+      not applies(:in_seat(left[0][earlier], earlier), hand, left, guess)
+    }
+
     if guess.seats[seat] is none and left.all(seating => seating[seat] == habit) {
       return :in_seat(habit, seat)
     }
   }
 
-  if left.size == 1 { return :only_one_left }
+  if left.size == 1 {
+    prove every seat, habit in left[0] {
+      left.all(seating => seating[seat] == habit) and guess.seats[seat] == habit
+    }
+
+    return :only_one_left
+  }
+
   plates = suggest_belt(left) else return :all_alike
   :try_belt(plates)
 }

@@ -81,12 +81,17 @@ pub fn list_suspects(cards: [Habit], seats: Size, clues: [Clue]) -> List<List<Ha
   }
 
   var found = List<List<Habit>>()
-  for habit in cards {
+  for at, habit in cards {
+    invariant found == cards[..at].flat_map(first => led_by(first, cards, seats, clues))
+
+    proof list_of_overeater(habit, cards, seats, clues)
     downstream = past_diner(habit, clues) else continue
+    proof list_downstream(habit, cards, seats, clues, downstream)
     rests = list_suspects(cards.filter(other => other != habit), seats - 1, downstream)
     found.append(rests.map(rest => [habit] + rest))
   }
 
+  proof list_by_first_seat(cards, seats, clues, cards.size)
   found
 }
 

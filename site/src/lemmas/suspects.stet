@@ -1,4 +1,4 @@
-// Why the search that `count_suspects` cuts short counts the same as a full one.
+// Why the searches that `count_suspects` and `list_suspects` cut short find the same as a full one.
 part of suspects
 
 spec fn count_led_by(first: Habit, cards: [Habit], seats: Int, clues: [Clue]) -> Int {
@@ -36,6 +36,52 @@ proof fn count_of_overeater(first: Habit, cards: [Habit], seats: Int, clues: [Cl
     seatings(cards.filter(other => other != first), seats - 1),
     rest => explains([first] + rest, clues),
   )
+}
+
+spec fn led_by(first: Habit, cards: [Habit], seats: Int, clues: [Clue]) -> List<List<Habit>> {
+  seatings(cards.filter(other => other != first), seats - 1)
+    .map(rest => [first] + rest)
+    .filter(seating => explains(seating, clues))
+}
+
+proof fn list_by_first_seat(cards: [Habit], seats: Int, clues: [Clue], tried: Int) {
+  require 0 <= tried <= cards.size
+
+  spec so_far = cards[..tried].flat_map(first => {
+    seatings(cards.filter(other => other != first), seats - 1).map(rest => [first] + rest)
+  })
+
+  claim so_far.filter(seating => explains(seating, clues))
+    == cards[..tried].flat_map(first => led_by(first, cards, seats, clues))
+
+  if tried > 0 { list_by_first_seat(cards, seats, clues, tried - 1) }
+}
+
+proof fn filter_downstream(first: Habit, rests: [List<Habit>], clues: [Clue], next: [Clue]) {
+  require every rest in rests { explains([first] + rest, clues) == explains(rest, next) }
+  claim rests.map(rest => [first] + rest).filter(seating => explains(seating, clues))
+    == rests.filter(rest => explains(rest, next)).map(rest => [first] + rest)
+
+  if rests.size > 0 {
+    filter_downstream(first, rests[..rests.size - 1], clues, next)
+  }
+}
+
+proof fn list_downstream(first: Habit, cards: [Habit], seats: Int, clues: [Clue], next: [Clue]) {
+  require are_downstream_of(first, clues, next)
+
+  spec rests = seatings(cards.filter(other => other != first), seats - 1)
+  claim led_by(first, cards, seats, clues)
+    == rests.filter(rest => explains(rest, next)).map(rest => [first] + rest)
+
+  filter_downstream(first, rests, clues, next)
+}
+
+proof fn list_of_overeater(first: Habit, cards: [Habit], seats: Int, clues: [Clue]) {
+  spec is_ruled_out = any clue in clues { overeats(first, clue) }
+  claim if is_ruled_out { led_by(first, cards, seats, clues).size == 0 }
+
+  count_of_overeater(first, cards, seats, clues)
 }
 
 // `through` takes the diners off the front of a seating, and `past` takes them off the back.
@@ -91,7 +137,27 @@ pub proof fn count_of_belts(
   }
 }
 
-proof fn none_is_left_out(cards: [Habit], seating: [Habit]) {
+pub proof fn list_of_belts(
+  cards: [Habit],
+  seats: Int,
+  belts: [List<Dish>],
+  rows: [Row],
+  clues: [Clue],
+) {
+  require are_clues_of(belts, rows, clues)
+
+  spec all = seatings(cards, seats)
+  claim all.filter(seating => explains(seating, clues))
+    == all.filter(seating => fits_all(seating, belts, rows))
+
+  prove every seating in all { explains(seating, clues) == fits_all(seating, belts, rows) } by {
+    explains_if_it_fits(seating, belts, rows, clues)
+  }
+
+  filter_same(all, seating => explains(seating, clues), seating => fits_all(seating, belts, rows))
+}
+
+pub proof fn none_is_left_out(cards: [Habit], seating: [Habit]) {
   require is_drawn_from(cards, seating)
   claim seatings(cards, seating.size).has(seating)
 
