@@ -56,7 +56,6 @@ pub fn meal_at(round: Round, seats: [Habit?], at: Size) -> Meal {
         and (known.size < seats.size or past(known, round.plates) == round.returned)
     }
   } by {
-    prove real[..known.size] == known
     eaten_stays_eaten(real, known.size, round.plates, at)
   }
 

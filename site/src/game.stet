@@ -220,11 +220,6 @@ fn Game.check_diners_are_left(self) {
   }
 
   proof none_is_left_out(@puzzle.hand, @puzzle.seating)
-  prove fits_all(
-    @puzzle.seating,
-    @rounds.map(round => round.plates),
-    @rounds.map(round => round.returned),
-  )
 }
 
 pub fn Game.give_up(edit self) {

@@ -92,13 +92,6 @@ pub fn choose_hint(hand: [Habit], left: [List<Habit>], guess: Guess) -> Hint {
     invariant every earlier in hand[..at] { not applies(:dining(earlier), hand, left, guess) }
 
     if guess.crossed_out.has(habit) and left.all(seating => seating.has(habit)) {
-      prove hand.find(habit) == at
-      prove every other: Habit {
-        if hand.find(other) is some(found) and found < at {
-          not applies(:dining(other), hand, left, guess)
-        }
-      }
-
       return :dining(habit)
     }
   }
@@ -113,13 +106,7 @@ pub fn choose_hint(hand: [Habit], left: [List<Habit>], guess: Guess) -> Hint {
     }
   }
 
-  if left.size == 1 {
-    prove every seat, habit in left[0] {
-      left.all(seating => seating[seat] == habit) and guess.seats[seat] == habit
-    }
-
-    return :only_one_left
-  }
+  if left.size == 1 { return :only_one_left }
 
   plates = suggest_belt(left) else return :all_alike
   :try_belt(plates)

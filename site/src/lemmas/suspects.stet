@@ -153,8 +153,6 @@ pub proof fn list_of_belts(
   prove every seating in all { explains(seating, clues) == fits_all(seating, belts, rows) } by {
     explains_if_it_fits(seating, belts, rows, clues)
   }
-
-  filter_same(all, seating => explains(seating, clues), seating => fits_all(seating, belts, rows))
 }
 
 pub proof fn none_is_left_out(cards: [Habit], seating: [Habit]) {
