@@ -52,6 +52,8 @@
 
 /* There's room here for a suggested belt on one line, with its button last. */
 @media (min-width: 801px) {
+  .current-hint .hint { column-gap: 12px }
+  .current-hint .hint .strip { flex: 1 1 0 }
   .current-hint button { order: 1 }
 }
 
