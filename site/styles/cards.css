@@ -1,6 +1,6 @@
 .hand { margin-top: 12px }
 .hand header { display: flex; flex-wrap: wrap; align-items: center; gap: 8px; margin-bottom: 10px }
-.hand header div { flex: 1 1 16rem }
+.hand header div { flex: 1 1 11rem }
 .hand header p { color: var(--faint-ink); font-size: 0.875rem }
 .hand ul { display: grid; grid-template-columns: repeat(3, 1fr); gap: 8px; margin: 0; padding: 0; list-style: none }
 .lift { height: 42px; background: var(--indigo); color: white }
