@@ -28,6 +28,8 @@ pub fn lift_curtain() {
 action give_up() {
   skip if running
 
+  // Otherwise the belt that was just sent would change the game while the question is open.
+  conveyor.write_down()
   seen = play.game
   if await dialog.confirm(
     "Give up and see the diners?",

@@ -18,7 +18,7 @@ import ./stage { Stage }
 import ./words
 
 // Every save goes through one function.
-claim never uses Storage.set except [play.change]
+claim never uses Storage.set except [play.change_at]
 
 // Neither of these can be taken back, so the player is first asked about that very thing.
 claim before play.start_over(_) {

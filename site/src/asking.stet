@@ -35,7 +35,7 @@ fn ask() {
   Window.scroll_into_view("current-hint")
 }
 
-// A belt is recorded before it moves, so a hint could give away what's yet to come back.
+// A belt is recorded before it's home, so a hint could give away what's yet to come back.
 pub view HintButton() {
   <button class="ghost" disabled={conveyor.is_moving} on.click={ask()}>
     <Icon name={icons.lightbulb}/>"Hint (+1 belt)"

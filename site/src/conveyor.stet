@@ -2,8 +2,10 @@
 import widgets/toasts
 import ./belt { belt_length }
 import ./habits { Dish }
-import ./play
+import ./play { Departure }
 import ./track
+
+const call_back_time = 1500ms
 
 // The belt slows down once there are diners to watch.
 live lap_milliseconds = if play.is_playing { 3600.0 } else { 8000.0 }
@@ -11,11 +13,15 @@ live lap_milliseconds = if play.is_playing { 3600.0 } else { 8000.0 }
 // The plates that are loaded and not yet sent.
 pub var loaded: List<Dish> = []
 
+// The belt that was just sent, until it's written down. The diners have no say in it before that,
+// so neither this tab nor another can learn anything from it.
+pub var departure: Departure? = none
+
 // The round that the belt shows in place of the loaded plates, and how far it has moved.
 pub var shown: Size? = none
 pub var moved = 0.0
 
-pub live is_moving = @shown is not none and @moved < track.lap
+pub live is_moving = @departure is not none or (@shown is not none and @moved < track.lap)
 pub live round = play.game.rounds.get(try @shown)
 
 // The belt holds on to a round only while that round is drawn.
@@ -45,6 +51,20 @@ task drop_an_erased_round {
   @shown = none
 }
 
+// Another tab may end the game just after a belt has set off.
+task stop_a_belt_whose_game_is_over {
+  run while @departure is some(belt) and not play.game.continues(belt.game)
+
+  write_down()
+}
+
+task write_down_as_the_page_closes {
+  loop {
+    await Window.wait_for(["pagehide"])
+    write_down()
+  }
+}
+
 // Plates that were being loaded make way for a round that's moving, and then come back.
 task bring_back_loaded_plates {
   run while @shown is not none and not @is_moving and not @loaded.is_empty()
@@ -69,6 +89,7 @@ pub fn unload_last() {
 }
 
 pub fn clear() {
+  write_down()
   run.stop()
   @shown = none
   @loaded = []
@@ -80,21 +101,45 @@ pub fn load_again(plates: [Dish]) {
   Window.scroll_into_view("restaurant")
 }
 
-// Sends the loaded plates, or brings home those that are moving. A round is recorded before it
-// moves, so stopping the belt can't take it back.
+// Sends the loaded plates, or brings home those that are moving.
 pub fn send_or_hurry() {
   if @is_moving {
+    write_down()
     run.stop()
     @moved = track.lap
   } else if @can_send {
-    rounds_before = play.game.rounds.size
-    index = play.send(@loaded) else return
-    if index < rounds_before {
-      toasts.show("That's the same as belt {index + 1}, so it's free.")
-    }
+    set_off()
+  }
+}
 
-    @loaded = []
-    run(index)
+fn set_off() {
+  @departure = play.depart(@loaded) else return
+  repeated = play.game.rounds.find_where(earlier => earlier.plates == @loaded)
+  if repeated is some(index) {
+    toasts.show("That's the same as belt {index + 1}, so it's free.")
+  }
+
+  @loaded = []
+  run(repeated)
+  if @moved == track.lap { write_down() } else { write_down_in_time() }
+}
+
+// This goes by the clock, since a hidden tab has no frames.
+action write_down_in_time() {
+  restart if running
+
+  await sleep(call_back_time)
+  write_down()
+}
+
+// Puts the belt that was just sent, if any, in the notebook for good. If that's refused, its plates
+// are loaded again.
+pub fn write_down() {
+  belt = @departure.take() else return
+  @shown = play.write_down(belt)
+  if @shown is none {
+    run.stop()
+    if play.is_playing { @loaded = belt.plates }
   }
 }
 
@@ -104,7 +149,7 @@ pub fn watch(index: Size) {
   Window.scroll_into_view("restaurant")
 }
 
-action run(index: Size) {
+action run(index: Size?) {
   restart if running
 
   @shown = index
@@ -112,6 +157,9 @@ action run(index: Size) {
   started = await Window.next_frame()
   while @moved < track.lap {
     now = await Window.next_frame()
+
+    // A timer can be late, and no plate may come out before the diners have had their pick.
+    if now - started >= F64(call_back_time.ms()) { write_down() }
     @moved = track.lap * min((now - started) / @lap_milliseconds, 1.0)
   }
 }

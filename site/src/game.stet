@@ -83,6 +83,16 @@ pub fn Game.replay(self) -> Game {
 
 pub fn Game.is_replay(self) -> Bool { @earlier_stars is not none }
 
+// Whether this is the game `earlier`, perhaps some moves on, and still being played.
+pub fn Game.continues(self, earlier: Game) -> Bool {
+  @outcome == :playing
+    and @earlier_stars == earlier.earlier_stars
+    and @rounds.size >= earlier.rounds.size
+    and @rounds[..earlier.rounds.size] == earlier.rounds
+    and @notes.size >= earlier.notes.size
+    and @notes[..earlier.notes.size] == earlier.notes
+}
+
 // Sends a belt round, and returns its place in `rounds`. One that was sent before isn't counted
 // again, since it can only come back the same.
 pub fn Game.send(edit self, plates: [Dish]) -> Size {

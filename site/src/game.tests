@@ -37,6 +37,20 @@ test "a wrong seating costs two belts, and nothing once the evidence is in" {
   expect game.outcome == :playing
 }
 
+test "a game continues an earlier one until it ends, and no later game does" {
+  var game = game_of([:cat])
+  if each(false, true) { game = game.replay() }
+  if each(false, true) { _ = game.send(plates_of("S")) } else { _ = game.ask(Guess(1)) }
+  earlier = copy game
+  _ = game.send(plates_of("E"))
+  expect earlier.continues(earlier) and game.continues(earlier) and not earlier.continues(game)
+  game.give_up()
+  expect not game.continues(earlier)
+  game = game.replay()
+  _ = game.send(plates_of("C"))
+  expect not game.continues(earlier)
+}
+
 test "a seating that no belt can tell from the real one wins" {
   var game = game_of([:cat, :frog])
   expect game.judge([:frog, :cat]) == :accepted

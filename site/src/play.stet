@@ -29,10 +29,24 @@ pub live is_playing = @game.outcome == :playing
 
 pub fn stars(night: NightNumber) -> Int { @saved.value.stars(:night(night)) }
 
-// These three give none if the move wasn't made.
-pub fn send(plates: [Dish]) -> Size? {
-  try change(@game, it => if it.game.outcome == :playing {
-    some(it.game.send(plates))
+// A belt that has set off and isn't written down yet, and the game that it was sent in.
+pub data Departure { plates: List<Dish>, booking: Booking, game: Game }
+
+// These four give none if the move wasn't made.
+pub fn depart(plates: [Dish]) -> Departure? {
+  // This changes nothing, but a tab that's behind is refused before its belt moves.
+  open = @booking
+  change(@game, it => Departure { plates, booking: open, game: it.game })
+}
+
+// The page may be on another puzzle by now, and other tabs may have played on.
+pub fn write_down(departure: Departure) -> Size? {
+  @saved.read_again()
+  blank = Sheet(departure.game.puzzle)
+  newest = (@saved.value.sheet(departure.booking) else blank).game
+  seen = if newest.continues(departure.game) { newest } else { departure.game }
+  try change_at(departure.booking, blank, seen, it => if it.game.outcome == :playing {
+    some(it.game.send(departure.plates))
   } else {
     none
   })
@@ -72,10 +86,18 @@ fn change_guess(make_change: pure fn(edit Guess)) {
   _ = change(@game, it => make_change(edit it.guess))
 }
 
-// The saved game may not be `seen`, if this tab was frozen or was waiting on a question.
 fn change<R: Owned>(seen: Game, make_change: pure fn(edit Sheet) -> R) -> R? {
-  (open, blank) = (@booking, @blank_sheet)
-  made = @saved.change(it => it.change(open, blank, seen, make_change))
+  change_at(@booking, @blank_sheet, seen, make_change)
+}
+
+// The saved game may not be `seen`, if this tab was frozen or was waiting on a question.
+fn change_at<R: Owned>(
+  at: Booking,
+  blank: Sheet,
+  seen: Game,
+  make_change: pure fn(edit Sheet) -> R,
+) -> R? {
+  made = @saved.change(it => it.change(at, blank, seen, make_change))
   if made is none {
     toasts.show("Another tab has changed this puzzle, so that move wasn't made.")
   }

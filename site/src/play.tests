@@ -1,5 +1,5 @@
 import json
-import test_tabs { BrowserTab, css, open_blank_tab }
+import test_tabs { BrowserTab, css, open_blank_tab, wait }
 import ./helpers { plates_of }
 import ./screen { drawn, load, storage_key }
 
@@ -57,8 +57,9 @@ test "a move changes the game that the player chose it for, and no other" {
   tab = open_before(button, seen)
   tab.store(:local, storage_key, save_after(newest), is_heard: false)
   tab.click(button)
-  expect (tab.stored(:local, storage_key) != save_after(newest)) == (newest == seen)
   expect tab.is_visible(refusal) == (newest != seen)
+  if button == "Send the belt" { wait(1600ms) }
+  expect (tab.stored(:local, storage_key) != save_after(newest)) == (newest == seen)
 }
 
 test "a yes is about the game that was on the screen when the question was asked" {
@@ -75,5 +76,6 @@ test "a belt that's refused stays loaded, and goes once the tab has caught up" {
   tab.click("Send the belt")
   expect tab.texts(css(".score strong")) == ["1 belt"]
   tab.click("Send the belt")
+  wait(1600ms)
   expect drawn(tab, "#belt-2 .sent") == "S"
 }

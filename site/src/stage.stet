@@ -12,6 +12,9 @@ import ./track
 
 const stage_width = 800.0
 
+// This is behind the curtain, and the first plate reaches it just after its belt is written down.
+const hidden_vanishing_x = 580.0
+
 pub view Stage() {
   seating = play.game.puzzle.seating
 
@@ -27,6 +30,10 @@ pub view Stage() {
       <g class="belt">
         if conveyor.round is some(round) {
           <SentPlates round={round}/>
+        } else if conveyor.departure is some(belt) {
+          for slot, dish in belt.plates key slot {
+            <Place slot={slot} moved={conveyor.moved} place={dish}/>
+          }
         } else if play.is_playing {
           <LoadedPlates/>
         }
@@ -67,7 +74,7 @@ fn vanishing_x(round: Round, slot: Size) -> F64 {
     return track.seat_x(seat, seating.size)
   }
 
-  stage_width / 2.0
+  hidden_vanishing_x
 }
 
 view Place(slot: Int, moved: F64, place: Dish?) {

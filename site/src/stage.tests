@@ -125,7 +125,7 @@ test "the curtain hides a passing plate when it's down, and no diner when it's u
   expect tab.bounding_boxes(css(".diner")).map(diner => diner.overlaps(lifted)) == [false; 5]
 }
 
-test "while the curtain is down, every plate goes at its middle, whoever eats it" {
+test "while the curtain is down, every plate goes at one spot behind it, whoever eats it" {
   tab = open_tab("/?night=4")
   load(tab, "SCCEP")
   tab.click("Send the belt")
@@ -133,7 +133,7 @@ test "while the curtain is down, every plate goes at its middle, whoever eats it
 
   // The belt moves less than 30 between two frames.
   for slot in [0, 1, 2, 4] {
-    expect first_gap(frames, slot) is some(gap) and 400.0 <= gap.x < 430.0 and gap.y < middle_y
+    expect first_gap(frames, slot) is some(gap) and 580.0 <= gap.x < 610.0 and gap.y < middle_y
   }
 }
 

@@ -1,0 +1,120 @@
+// A belt between being sent and being written down. Cat and Owl are hidden on night 2.
+import test_tabs { BrowserTab, css, open_tab, wait }
+import ./screen { answer, drawn, give_up, load, score, send, start_over, storage_key, take_hint }
+
+with test_tabs
+
+const refusal = "Another tab has changed this puzzle, so that move wasn't made."
+
+fn set_off(tab: BrowserTab, letters: Str) {
+  load(tab, letters)
+  tab.click("Send the belt")
+}
+
+// Gives a tab the save from another browser, without its hearing.
+fn copy_unheard(from: BrowserTab, to: BrowserTab) {
+  to.store(:local, storage_key, from.stored(:local, storage_key), is_heard: false)
+}
+
+test "a belt is written down after a second and a half, even in a hidden tab" {
+  (one, other) = (open_tab("/?night=2"), open_tab("/?night=2"))
+  untouched = other.screen()
+  set_off(one, "SCCC")
+  if each(false, true) { one.hide() }
+  wait(1450ms)
+  expect score(one) == "0 belts" and drawn(one, ".belt") == "SCCC"
+  expect other.screen() == untouched
+  wait(100ms)
+  expect score(one) == "1 belt" and drawn(other, "#belt-1 .back") == ".CC."
+}
+
+test "a belt counts, once, in its own puzzle, however it's left behind" {
+  tab = open_tab("/?night=2")
+  send(tab, "E")
+  set_off(tab, "SCCC")
+  match each("reload", "close", "another puzzle", "load again", "keep cooking") {
+    "reload" => tab.reload()
+    "close" => tab.close()
+    "another puzzle" => {
+      tab.click("Puzzles")
+      tab.click(css(".nights a:nth-child(1)"))
+      expect drawn(tab, ".belt") == ""
+      wait(5s)
+      expect score(tab) == "0 belts"
+    }
+    "load again" => {
+      tab.click("Load again: belt 1")
+      wait(5s)
+      expect drawn(tab, ".belt") == "E"
+    }
+    else => for button in ["Give up", "Keep cooking"] { tab.click(button) }
+  }
+
+  later = open_tab("/?night=2")
+  expect score(later) == "2 belts" and drawn(later, "#belt-2 .back") == ".CC."
+}
+
+test "giving up just after sending a belt works, however long the answer takes" {
+  tab = open_tab("/?night=2")
+  set_off(tab, "SCCC")
+  tab.click("Give up")
+  wait(each(0s, 2s))
+  tab.click("Show me")
+  expect tab.texts(css(".ending h2")) == ["You gave up after 1 belt."]
+}
+
+test "a repeated belt is said to be free as it sets off" {
+  tab = open_tab("/?night=2")
+  send(tab, "SCCC")
+  set_off(tab, "SCCC")
+  expect tab.is_visible("That's the same as belt 1, so it's free.")
+  expect tab.texts(css(".current h3, .on-its-way")) == ["Belt 1", "On its way round…"]
+  wait(4s)
+  expect score(tab) == "1 belt" and drawn(tab, ".belt") == ".CC."
+}
+
+test "a belt is written after another tab's moves, whether or not its tab heard of them" {
+  is_heard = each(true, false)
+  one = open_tab("/?night=2")
+  other = open_tab("/?night=2", browser: if is_heard { "tab" } else { "other" })
+  set_off(one, "SCCC")
+  send(other, "E")
+  _ = take_hint(other)
+  if not is_heard { copy_unheard(other, one) }
+  wait(4s)
+  expect score(one) == "3 belts" and not one.is_visible(refusal)
+  expect drawn(one, ".belt") == ".CC." and drawn(one, "#belt-2 .back") == ".CC."
+}
+
+test "a belt stops, and isn't counted, when another tab ends its game" {
+  (one, other) = (open_tab("/?night=2"), open_tab("/?night=2"))
+  set_off(one, "SCCC")
+  answer(other, ["Cat", "Owl"])
+  expect one.is_visible(refusal) and drawn(one, ".belt") == ""
+  wait(4s)
+  expect one.texts(css(".ending h2")) == ["Solved in 0 belts!"]
+  expect drawn(one, ".belt") == "" and one.count(css(".unload")) == 0
+}
+
+test "a belt isn't written in a replay that began after it was sent" {
+  (one, other) = (open_tab("/?night=2"), open_tab("/?night=2", browser: "other"))
+  set_off(one, "SCCC")
+  give_up(other)
+  start_over(other)
+  copy_unheard(other, one)
+  wait(4s)
+  expect one.is_visible(refusal) and score(one) == "0 belts"
+  expect drawn(one, ".belt") == "SCCC" and one.is_enabled("Send the belt")
+}
+
+test "belts add up when nothing can be saved" {
+  tab = open_tab("/?night=2")
+  send(tab, "E")
+  tab.set_storage_full(true)
+  for belt in ["S", "SCCC"] {
+    set_off(tab, belt)
+    wait(4s)
+  }
+
+  expect score(tab) == "3 belts" and drawn(tab, "#belt-3 .back") == ".CC."
+}
