@@ -38,6 +38,7 @@ fn run(shortcut: Shortcut, is_held: Bool) {
     :load(dish) => conveyor.load(dish)
     :unload => conveyor.unload_last()
     :send => if not is_held { conveyor.send_or_hurry() }
+    :call_back => conveyor.call_back()
     :help => @shows_help = true
   }
 }

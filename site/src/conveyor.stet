@@ -124,6 +124,14 @@ fn set_off() {
   if @moved == track.lap { write_down() } else { write_down_in_time() }
 }
 
+pub fn call_back() {
+  belt = @departure.take() else return
+  run.stop()
+  @shown = none
+  @loaded = belt.plates
+  toasts.show("Called back. That one was free.")
+}
+
 // This goes by the clock, since a hidden tab has no frames.
 action write_down_in_time() {
   restart if running

@@ -1,15 +1,10 @@
 // A belt between being sent and being written down. Cat and Owl are hidden on night 2.
 import test_tabs { BrowserTab, css, open_tab, wait }
-import ./screen { answer, drawn, give_up, load, score, send, start_over, storage_key, take_hint }
+import ./screen { answer, drawn, give_up, score, send, set_off, start_over, storage_key, take_hint }
 
 with test_tabs
 
 const refusal = "Another tab has changed this puzzle, so that move wasn't made."
-
-fn set_off(tab: BrowserTab, letters: Str) {
-  load(tab, letters)
-  tab.click("Send the belt")
-}
 
 // Gives a tab the save from another browser, without its hearing.
 fn copy_unheard(from: BrowserTab, to: BrowserTab) {

@@ -2,7 +2,7 @@
 import widgets/shortcuts { Command }
 import ./habits { Dish }
 
-pub type Shortcut = load(Dish) | unload | send | help
+pub type Shortcut = load(Dish) | unload | send | call_back | help
 
 // As a constant, this would keep the claims in app.stet from being proved.
 pub live commands: List<Command<Shortcut>> = [
@@ -12,5 +12,6 @@ pub live commands: List<Command<Shortcut>> = [
   Command { id: :load(:cucumber), label: "Add cucumber", keys: "4" },
   Command { id: :unload, label: "Take off the last plate", keys: "backspace" },
   Command { id: :send, label: "Send the belt, or hurry it", keys: "s" },
+  Command { id: :call_back, label: "Call the belt back", keys: "z" },
   Command { id: :help, label: "How to play", keys: "?" },
 ]

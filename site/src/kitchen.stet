@@ -33,5 +33,10 @@ pub view Kitchen() {
         <Icon name={icons.concierge_bell}/>"Send the belt"
       }
     </button>
+    if conveyor.departure is not none {
+      <button class="call-back" on.click={conveyor.call_back()}>
+        <Icon name={icons.undo_2}/>"Call it back"
+      </button>
+    }
   </div>
 }

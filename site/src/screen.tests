@@ -20,9 +20,13 @@ pub fn load(tab: BrowserTab, letters: Str) {
   for dish in plates_of(letters) { tab.click("Add {dish.label}") }
 }
 
-pub fn send(tab: BrowserTab, letters: Str) {
+pub fn set_off(tab: BrowserTab, letters: Str) {
   load(tab, letters)
   tab.click("Send the belt")
+}
+
+pub fn send(tab: BrowserTab, letters: Str) {
+  set_off(tab, letters)
   tab.click("Hurry it along")
 }
 

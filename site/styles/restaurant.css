@@ -22,7 +22,7 @@
 
 .caption { padding: 7px 14px; background: #35231f; color: #fbe7bd; font-size: 0.9rem; text-align: center }
 
-.kitchen { display: flex; flex-wrap: wrap; align-items: center; gap: 8px; padding: 10px 12px }
+.kitchen { position: relative; display: flex; flex-wrap: wrap; align-items: center; gap: 8px; padding: 10px 12px }
 .dishes { display: grid; flex: 1 1 30rem; grid-template-columns: repeat(4, 1fr); gap: 6px }
 .dish { height: auto; gap: 4px; padding: 6px; background: var(--paper); text-transform: capitalize }
 .dish .plate-icon { flex: none; width: 44px }
@@ -30,9 +30,14 @@
 .dish:active:enabled { translate: 0 1px }
 .send { min-width: 9.5rem; height: 48px }
 
+/* This lies over the caption, so nothing moves for it, and a late or second press hits nothing. */
+.call-back { position: absolute; right: 12px; bottom: calc(100% + 4px); width: 9.5rem; height: 44px }
+.call-back, .call-back:hover { background: var(--gold); color: var(--ink) }
+
 @media (max-width: 600px) {
   /* The caption keeps its height, so that the dishes don't move under a finger. */
   .caption { display: grid; place-items: center; min-height: 3.3rem; font-size: 0.8rem }
+  .caption:has(+ .kitchen .call-back) { padding-right: calc(9.5rem + 16px) }
   .dish { flex-direction: column; gap: 0; font-size: 0.75rem }
   .send { flex: 1 }
 }
