@@ -17,6 +17,7 @@ var asked: Asked? = none
 // it goes when they change too.
 live current = if @asked is some(asked)
     and asked.game == play.game
+    and conveyor.pending_plates is none
     and (not asked.hint.is_free() or asked.seats == play.guess.seats) {
   some(asked.hint)
 } else {

@@ -1,6 +1,8 @@
 // Fox is hidden on night 1, Cat and Owl on night 2, and Mouse, Bear and Fox on night 4.
 import test_tabs { BrowserTab, css, open_tab, wait }
-import ./screen { answer, drawn, give_up, score, seat, seated, send, set_off, take_hint }
+import ./screen {
+  answer, drawn, give_up, hint_shown, score, seat, seated, send, set_off, take_hint,
+}
 
 with test_tabs
 
@@ -104,7 +106,7 @@ test "a suggested belt that's called back is still the hint, and still paid for"
   for button in ["Load it", "Send the belt", "Call it back"] { tab.click(button) }
   expect suggested != "" and drawn(tab, ".belt") == suggested
   expect tab.texts(css(".entry h3, .notebook .hint p")) == ["Try this belt."]
-  expect score(tab) == "1 belt"
+  expect score(tab) == "1 belt" and hint_shown(tab) == "Try this belt."
   expect take_hint(tab) == "Try this belt." and score(tab) == "1 belt"
   expect drawn(tab, ".current-hint .suggested") == suggested
 }
@@ -142,4 +144,36 @@ test "calling back leaves another tab's belt alone, even if it has the same plat
   wait(4s)
   expect drawn(one, ".belt") == "SCCC" and drawn(one, "#belt-1 .sent") == letters
   expect score(one) == "1 belt" and score(other) == "1 belt"
+}
+
+test "Hurry stays where it is as the button comes and goes, wherever the page is scrolled to" {
+  set_time_limit(120s)
+  (width, height) = each((320, 900), (390, 844), (700, 1000), (1280, 800))
+  tab = open_tab("/?night=1")
+  tab.resize(width, height)
+  tab.set_frame_rate(10)
+  if each(false, true) {
+    _ = take_hint(tab)
+    wait(1s)
+  }
+
+  tab.press("1")
+  tab.scroll_by(css(".hand header"), 0.0, 2000.0)
+  wait(1s)
+  tab.press("s")
+  (hurry, call_back) = (tab.bounding_box("Hurry it along"), tab.bounding_box("Call it back"))
+  expect not tab.overflows_horizontally(css("html")) and not call_back.overlaps(hurry)
+  wait(2s)
+  expect not tab.is_visible("Call it back") and tab.bounding_box("Hurry it along") == hurry
+}
+
+test "a double click on Call it back leaves every plate loaded and unsent" {
+  (width, height) = each((320, 600), (700, 1000), (1280, 800))
+  tab = open_tab("/?night=4")
+  tab.resize(width, height)
+  set_off(tab, "ESPCESPC")
+  call_back = tab.bounding_box("Call it back")
+  tab.double_click("Call it back")
+  expect drawn(tab, ".belt") == "ESPCESPC" and tab.is_enabled("Send the belt")
+  expect not tab.bounding_boxes(css("main button")).any(button => button.overlaps(call_back))
 }

@@ -22,6 +22,9 @@ pub var shown: Size? = none
 pub var moved = 0.0
 
 pub live is_moving = @departure is not none or (@shown is not none and @moved < track.lap)
+
+// The plates of a belt that can still be called back, unless it repeats one in the notebook.
+pub live pending_plates = if @shown is none { @departure?.plates } else { none }
 pub live round = play.game.rounds.get(try @shown)
 
 // The belt holds on to a round only while that round is drawn.

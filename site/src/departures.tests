@@ -18,6 +18,8 @@ test "a belt is written down after a second and a half, even in a hidden tab" {
   if each(false, true) { one.hide() }
   wait(1450ms)
   expect score(one) == "0 belts" and drawn(one, ".belt") == "SCCC"
+  expect one.texts(css(".entry h3, .on-its-way")) == ["Belt 1", "On its way round…"]
+  expect drawn(one, "#belt-1 .sent") == "SCCC"
   expect other.screen() == untouched
   wait(100ms)
   expect score(one) == "1 belt" and drawn(other, "#belt-1 .back") == ".CC."

@@ -25,7 +25,7 @@ pub view Notebook() {
     if play.is_playing and play.game.is_replay() {
       <p class="replay">"Replay: a win earns one star."</p>
     }
-    if play.game.rounds.is_empty() {
+    if play.game.rounds.is_empty() and conveyor.pending_plates is none {
       if play.is_playing {
         <BlankPage suspects={@suspects[0]}/>
       } else {
@@ -33,6 +33,7 @@ pub view Notebook() {
       }
     }
     <ol reversed>
+      if conveyor.pending_plates is some(plates) { <PendingEntry plates={plates}/> }
       for index in reverse 0..play.game.rounds.size {
         <Notes belts_before={index + 1}/>
         <Entry index={index} round={play.game.rounds[index]} suspects={@suspects[index + 1]}/>
@@ -84,7 +85,7 @@ view Entry(index: Size, round: Round, suspects: Int) {
   <li class="entry" id="belt-{index + 1}" class.current={conveyor.shown == index}>
     <header>
       <h3>"Belt {index + 1}"</h3>
-      <EntryButton index={index} round={round}/>
+      <EntryButton index={index} plates={round.plates}/>
     </header>
     if round.refutes is some(seating) {
       <p class="refutes">
@@ -93,7 +94,7 @@ view Entry(index: Size, round: Round, suspects: Int) {
     }
     <Strip title="Sent" kind="sent" row={round.plates.map(dish => some(dish))}/>
     if play.is_playing and conveyor.is_moving and conveyor.shown == index {
-      <p class="on-its-way">"On its way round…"</p>
+      <OnItsWay/>
     } else {
       <Strip title="Back" kind="back" row={round.returned}/>
       if play.is_playing {
@@ -109,12 +110,30 @@ view Entry(index: Size, round: Round, suspects: Int) {
   </li>
 }
 
-view EntryButton(index: Size, round: Round) {
+// This looks just like the entry that replaces it, so the page doesn't shift under a finger then.
+view PendingEntry(plates: [Dish]) {
+  index = play.game.rounds.size
+
+  <li class="entry current" id="belt-{index + 1}">
+    <header>
+      <h3>"Belt {index + 1}"</h3>
+      <EntryButton index={index} plates={plates}/>
+    </header>
+    <Strip title="Sent" kind="sent" row={plates.map(dish => some(dish))}/>
+    <OnItsWay/>
+  </li>
+}
+
+view OnItsWay() {
+  <p class="on-its-way">"On its way round…"</p>
+}
+
+view EntryButton(index: Size, plates: [Dish]) {
   if play.is_playing {
     <button
       class="ghost small"
       aria-label="Load again: belt {index + 1}"
-      on.click={conveyor.load_again(round.plates)}
+      on.click={conveyor.load_again(plates)}
     >
       <Icon name={icons.rotate_ccw}/>"Load again"
     </button>
