@@ -34,6 +34,15 @@ test "the help explains the question mark, the hints and their price" {
   }
 }
 
+test "the help mentions calling a belt back, and lists its key" {
+  tab = open_tab("/")
+  tab.click("How to play")
+  expect tab.has_text(css(".sheet-of-paper"), "“Call it back” loads its plates again")
+  tab.click(css("summary"))
+  at = tab.texts(css("details dt")).find("Call the belt back") else panic("it isn't listed")
+  expect tab.texts(css("details dd"))[at] == "Z"
+}
+
 test "with reduced motion, a belt comes back at once" {
   tab = open_tab("/")
   tab.set_reduced_motion(true)

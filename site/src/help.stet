@@ -24,6 +24,10 @@ pub view Help(on.close) {
       <li>"Nobody but the Monkey notices a gap, and he ignores his own."</li>
       <li>"Everyone starts each belt hungry, and remembers nothing of the last."</li>
       <li>
+        "Sent a belt by mistake? For a second and a half, “Call it back” loads its plates again, "
+        "for free."
+      </li>
+      <li>
         "A card goes to the glowing seat. To swap two, click one's seat and the other's card."
       </li>
       <li>
