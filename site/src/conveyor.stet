@@ -128,6 +128,9 @@ fn set_off() {
 }
 
 pub fn call_back() {
+  // The notebook, the score, the cards and the crosses are all in the save, and this leaves it be.
+  claim never uses Storage
+
   belt = @departure.take() else return
   run.stop()
   @shown = none

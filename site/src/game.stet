@@ -60,6 +60,8 @@ pub type Game {
       and @notes[..old @notes.size] == old @notes
       and (old @outcome == :playing or identical(self, old self))
   }
+  // No move that leaves the game going makes it refuse a belt that another tab has on its way.
+  claim every method { @continues(old self) == (@outcome == :playing) }
 
 pub Round is Json
 pub Note is Json
