@@ -53,3 +53,58 @@ All of it was on the built page in Chromium, with emulated touch for phones.
   - One damaged word in a solved night's save made it unplayed. A save that was cut short lost both
     of its nights, since the others are kept only if the whole is still JSON.
 - A full storage loses progress too, but the page says so.
+
+## 2027-01-08, a second look, at 38e4a5f
+
+One small bug: "Hurry it along" jumps as "Call it back" appears. I found no wrong answer, misleading
+hint or panic. The code hasn't changed since the review above, and I didn't try its two bugs again.
+
+### What I tried
+
+I looked where that review didn't. It was on the released page in Chromium, with emulated touch for
+phones and tablets, apart from the last line.
+
+- Sending and calling back with the page scrolled to its foot, in some fifteen window sizes, with and
+  without a hint. Also calling back and sending again 0.05 to 0.35 s apart.
+- A whole game by keyboard, with a late and a repeated Enter on "Call it back", shortcuts with Ctrl, Alt
+  and Meta, and keys under a dialog. Also going Back while "Give up" was asking.
+- Dragging by mouse and finger, with keys pressed on the way, and dropping on other buttons.
+- Dark mode, forced colors, and text at 150% and 200%.
+- Storage that's blocked, that's full and then freed, and that's cleared during a belt and then put back.
+- Three older releases, built from the history. Their saves open in this one. For the two from before
+  hints, I also tried a rollback, and a tab left open. That tab says that it can't save, and drops
+  nothing, which is better than README.md's "Limits" says.
+- Four parties of five, won by following hints. The costliest to deal, no. 1825, opens in 0.4 s, or in
+  1.9 s with the processor slowed four times.
+- Dealing the first 10,000 parties of each size, and `stet test --js`. Every deal ended, and the 37 tests
+  that can run as JavaScript passed.
+
+### Bugs
+
+**1. "Hurry it along" jumps as "Call it back" appears, and a click to hurry calls the belt back.**
+
+- Input: a 1366×650 window, with nothing saved. On night 2, press "Hint" and then "Load it". Scroll to the
+  foot of the page, which is 109 px down and shows the cards. Click the middle of "Send the belt", and
+  0.7 s later click again without moving the mouse.
+- Right: "Hurry it along" is under the mouse, the belt comes home, and the score is 2. The ticket says
+  that it "stays where it is as the button comes and goes, on a phone too".
+- Seen: the page jumps 63 px as the belt is sent, which puts "Call it back" just where "Send the belt"
+  was. The click calls the belt back, the notice says "Called back. That one was free.", and the score is
+  still 1. It's the same on night 10 at 1280×720 and 1440×790, and on night 4 at 1536×730.
+- On a phone it takes no hint. At 390×750 or 412×840, on night 1, add an egg roll, scroll to the foot and
+  tap "Send the belt". The button drops 95 or 92 px. A second tap in the same place lands on the disabled
+  shrimp, and nothing is hurried.
+- No belt or star was lost by it.
+
+### For the owner to decide
+
+- The page says "drag one onto the curtain", but it doesn't scroll while a card is held. On night 10 at
+  390×664, Dog, Monkey and Pig can't be on the screen with the seats, so they can't be dragged there.
+  At 375×553 that's five of the nine cards. Tapping a card still seats it.
+- With forced colors, as in Windows' contrast themes, the notebook's marks can't be seen. On night 10,
+  send ESPCESPC, and seat Panda and Owl. The entry says "✗ Yours differs", but the sixth plate, which is
+  the one that differs, has no mark.
+- A rollback does lose progress with no notice, as README.md warns. I won night 1 with three stars, gave
+  up night 2, started both over, and took a hint on night 3. Then I moved one card on night 4 in the
+  release at 977d6ad, and came back to this one. Night 1 had no stars, the hint was gone, and copying
+  night 2's answer earned three. The release at 2088b00 lost only the hint.
