@@ -1,0 +1,39 @@
+// When a press hurries a belt. Fox is hidden on night 1, and Cat and Owl on night 2.
+import test_tabs { css, open_tab, wait }
+import ./screen { answer, caption, drawn, load, score, set_off }
+
+with test_tabs
+
+test "a double click or a double tap sends one belt, which can be called back" {
+  is_touch = each(false, true)
+  tab = open_tab("/?night=1")
+  load(tab, "E")
+  for pause in [200ms, 800ms] {
+    if is_touch { tab.tap(css(".send")) } else { tab.click(css(".send")) }
+    wait(pause)
+    expect caption(tab) == "The belt is going round…"
+  }
+
+  tab.click("Call it back")
+  expect drawn(tab, ".belt") == "E" and score(tab) == "0 belts"
+  set_off(tab, "CS")
+  wait(4s)
+  expect drawn(tab, ".belt") == "E.S"
+  answer(tab, ["Fox"])
+  expect tab.is_visible("Solved in 1 belt!") and tab.count(css(".ending .earned")) == 3
+}
+
+test "the button hurries a belt after half a second, and the key at once" {
+  tab = open_tab("/?night=2")
+  load(tab, "SCCC")
+  if each(false, true) {
+    for _ in 0..2 { tab.press("s") }
+  } else {
+    tab.click("Send the belt")
+    wait(500ms)
+    tab.click("Hurry it along")
+  }
+
+  expect drawn(tab, "#belt-1 .back") == ".CC." and score(tab) == "1 belt"
+  expect not tab.is_visible("Call it back")
+}
