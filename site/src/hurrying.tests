@@ -1,6 +1,6 @@
 // When a press hurries a belt. Fox is hidden on night 1, and Cat and Owl on night 2.
 import test_tabs { css, open_tab, wait }
-import ./screen { answer, caption, drawn, load, score, set_off }
+import ./screen { answer, caption, drawn, load, score, send, set_off }
 
 with test_tabs
 
@@ -36,4 +36,42 @@ test "the button hurries a belt after half a second, and the key at once" {
 
   expect drawn(tab, "#belt-1 .back") == ".CC." and score(tab) == "1 belt"
   expect not tab.is_visible("Call it back")
+}
+
+test "the button does nothing for just the first 0.4 seconds of any belt that's sent" {
+  tab = open_tab("/?night=2")
+  tab.set_frame_rate(10)
+  match each("first", "repeated", "called back") {
+    "first" => load(tab, "SCCC")
+    "repeated" => {
+      send(tab, "SCCC")
+      load(tab, "SCCC")
+    }
+    else => {
+      set_off(tab, "SCCC")
+      wait(300ms)
+      tab.press("z")
+    }
+  }
+
+  if each(false, true) { tab.press("s") } else { tab.click("Send the belt") }
+
+  // A press that does nothing doesn't put off the next.
+  is_by_enter = each(false, true)
+  var elapsed = 0ms
+  for pause in [each(0ms, 200ms), 199ms, each(1ms, 201ms, 1s)] {
+    wait(pause)
+    elapsed += pause
+    if is_by_enter { tab.press_in("Hurry it along", "enter") } else { tab.click("Hurry it along") }
+    expect tab.is_visible("Call it back") == (elapsed < 400ms)
+    expect drawn(tab, ".belt") == if elapsed < 400ms { "SCCC" } else { ".CC." }
+  }
+}
+
+test "the button hurries a belt that disproves a seating at once, even just after one was sent" {
+  tab = open_tab("/?night=1")
+  send(tab, "C")
+  answer(tab, ["Cat"])
+  tab.click("Hurry it along")
+  expect tab.is_visible("Send the belt") and score(tab) == "3 belts"
 }
