@@ -52,7 +52,13 @@ test "a belt that's let go is home in 3.6 seconds" {
 test "a belt that's been hurried can't be called back" {
   tab = open_tab("/?night=2")
   set_off(tab, "SCCC")
-  if each(false, true) { tab.press("s") } else { tab.click("Hurry it along") }
+  if each(false, true) {
+    tab.press("s")
+  } else {
+    wait(400ms)
+    tab.click("Hurry it along")
+  }
+
   expect is_too_late(tab) and score(tab) == "1 belt"
 }
 

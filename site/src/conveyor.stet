@@ -6,6 +6,7 @@ import ./play { Departure }
 import ./track
 
 const call_back_time = 1500ms
+const double_press_time = 400ms
 
 // The belt slows down once there are diners to watch.
 live lap_milliseconds = if play.is_playing { 3600.0 } else { 8000.0 }
@@ -16,6 +17,7 @@ pub var loaded: List<Dish> = []
 // The belt that was just sent, until it's written down. The diners have no say in it before that,
 // so neither this tab nor another can learn anything from it.
 pub var departure: Departure? = none
+var departed_at = Clock.monotonic()
 
 // The round that the belt shows in place of the loaded plates, and how far it has moved.
 pub var shown: Size? = none
@@ -115,8 +117,15 @@ pub fn send_or_hurry() {
   }
 }
 
+// The second half of a double click mustn't end the chance to call the belt back.
+pub fn press_send_button() {
+  if @departure is not none and Clock.monotonic() - @departed_at < double_press_time { return }
+  send_or_hurry()
+}
+
 fn set_off() {
   @departure = play.depart(@loaded) else return
+  @departed_at = Clock.monotonic()
   repeated = play.game.rounds.find_where(earlier => earlier.plates == @loaded)
   if repeated is some(index) {
     toasts.show("That's the same as belt {index + 1}, so it's free.")

@@ -59,7 +59,7 @@ test "the button does nothing for just the first 0.4 seconds of any belt that's 
   // A press that does nothing doesn't put off the next.
   is_by_enter = each(false, true)
   var elapsed = 0ms
-  for pause in [each(0ms, 200ms), 199ms, each(1ms, 201ms, 1s)] {
+  for pause in [0ms, 200ms, 199ms, each(1ms, 1s)] {
     wait(pause)
     elapsed += pause
     if is_by_enter { tab.press_in("Hurry it along", "enter") } else { tab.click("Hurry it along") }

@@ -25,7 +25,7 @@ pub view Kitchen() {
     <button
       class="primary send"
       disabled={not conveyor.can_send and not conveyor.is_moving}
-      on.click={conveyor.send_or_hurry()}
+      on.click={conveyor.press_send_button()}
     >
       if conveyor.is_moving {
         <Icon name={icons.fast_forward}/>"Hurry it along"

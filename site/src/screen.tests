@@ -25,9 +25,10 @@ pub fn set_off(tab: BrowserTab, letters: Str) {
   tab.click("Send the belt")
 }
 
+// This hurries the belt by key, since the button does nothing at first.
 pub fn send(tab: BrowserTab, letters: Str) {
   set_off(tab, letters)
-  tab.click("Hurry it along")
+  tab.press("s")
 }
 
 // Spells the plates and gaps that are drawn as this element's children.
