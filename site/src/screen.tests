@@ -1,6 +1,6 @@
 // Steps and questions that the page tests share.
 import json
-import test_tabs { BrowserTab, css, open_blank_tab }
+import test_tabs { BoundingBox, BrowserTab, css, open_blank_tab }
 import ./helpers { plates_of, spell }
 import ./habits { Dish }
 import ./progress { Sheet }
@@ -14,6 +14,23 @@ pub fn open_puzzle(puzzle: Puzzle, browser: Str = "tab") -> BrowserTab {
   tab.store(:local, storage_key, `{"sheets":{"night 1":` + json.encode(Sheet(puzzle)) + `}}`)
   tab.visit("/?night=1")
   tab
+}
+
+pub fn open_on_phone(address: Str, width: Int, height: Int) -> BrowserTab {
+  tab = open_blank_tab()
+  tab.add_touch_screen()
+  tab.resize(width, height)
+  tab.visit(address)
+  tab
+}
+
+pub fn scroll_down(tab: BrowserTab, pixels: F64) { tab.scroll_by(css("body"), 0.0, pixels) }
+
+// Taps whatever is now in the middle of this part of the window, without scrolling.
+pub fn tap_at(tab: BrowserTab, box: BoundingBox) {
+  body = tab.bounding_box(css("body"))
+  tab.finger_down(css("body"), box.x + box.width / 2.0, box.y + box.height / 2.0 - body.y)
+  tab.finger_up()
 }
 
 pub fn load(tab: BrowserTab, letters: Str) {
