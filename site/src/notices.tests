@@ -1,6 +1,6 @@
 // Notices, on screens that are short of room. Mouse, Bear and Fox are hidden on night 4.
-import test_tabs { BrowserTab, css, wait }
-import ./screen { drawn, load, open_on_phone, score, scroll_down, tap_at }
+import test_tabs { BrowserTab, css, open_tab, wait }
+import ./screen { drawn, load, open_on_phone, score, scroll_down, send, set_off, take_hint, tap_at }
 
 with test_tabs
 
@@ -54,4 +54,59 @@ test "on a short screen, a belt that was called back can be sent, and a repeated
   tap_at(tab, tab.bounding_box("Hurry it along"))
   expect drawn(tab, ".belt") == "..E." and tab.is_disabled("Send the belt")
   expect score(tab) == "1 belt"
+}
+
+fn expect_notices_clear_and_seen(tab: BrowserTab, window_height: Int) {
+  notices = tab.bounding_boxes(css(".toast"))
+  for button in tab.bounding_boxes(css(".kitchen button")) {
+    expect not notices.any(notice => notice.overlaps(button))
+  }
+
+  newest = notices[0]
+  expect 0.0 <= newest.y and newest.y + newest.height <= F64(window_height)
+}
+
+test "no notice covers a button in the kitchen, and the newest is seen, at any size and scroll" {
+  set_time_limit(120s)
+  (width, height) = each((320, 480), (375, 553), (568, 320), (667, 375), (844, 390), (1100, 500))
+  tab = open_tab("/?night=4")
+  tab.resize(width, height)
+  send(tab, "E")
+
+  // This leaves two notices, or else four, of which the newest three show.
+  for _ in 0..2 { _ = take_hint(tab) }
+  set_off(tab, "E")
+  if each(false, true) {
+    for key in ["z", "s"] { tab.press(key) }
+  }
+
+  scroll_down(tab, -2000.0)
+  for _ in 0..18 {
+    wait(40ms)
+    expect_notices_clear_and_seen(tab, height)
+    scroll_down(tab, 40.0)
+  }
+
+  expect tab.is_visible("Call it back") and newest_notice(tab) == repeated
+}
+
+test "a notice keeps clear of the kitchen as the window is resized" {
+  tab = ready_to_send(375, 667)
+  for key in ["s", "z"] { tab.press(key) }
+  for (width, height) in [(667, 500), (375, 500), (375, 667)] {
+    tab.resize(width, height)
+    wait(200ms)
+    expect_notices_clear_and_seen(tab, height)
+  }
+}
+
+test "a notice that's in nobody's way is in the bottom right corner" {
+  (width, height) = each((390, 844), (1366, 560))
+  tab = open_tab("/?night=4")
+  tab.resize(width, height)
+  for key in ["1", "s", "z"] { tab.press(key) }
+  wait(100ms)
+  list = tab.bounding_box(css(".toasts"))
+  expect (list.x + list.width).round() == F64(width - 16)
+  expect (list.y + list.height).round() == F64(height - 16)
 }
