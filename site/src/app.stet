@@ -1,7 +1,6 @@
 import icons { Icon }
 import widgets/dialog
 import widgets/shortcuts
-import widgets/toasts
 import widgets/tooltips
 import ./belt { belt_length }
 import ./cards { Hand }
@@ -13,6 +12,7 @@ import ./keys { Shortcut }
 import ./kitchen { Kitchen }
 import ./menu { Menu }
 import ./notebook { Notebook }
+import ./notices { Notices }
 import ./play
 import ./stage { Stage }
 import ./words
@@ -67,7 +67,7 @@ view Page() {
     if @shows_help { <Help on.close={@shows_help = false}/> }
     <CarriedCard/>
     <dialog.ConfirmDialog/>
-    <toasts.ToastList/>
+    <Notices/>
     <tooltips.Tooltips/>
   </div>
 }

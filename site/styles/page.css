@@ -32,6 +32,8 @@ button { touch-action: manipulation }
 main { display: grid; grid-template: auto 1fr / minmax(0, 1fr) 400px; align-items: start; gap: 0 24px }
 .notebook { grid-area: 1 / 2 / 3 }
 
+.toasts.above { display: flex; flex-direction: column-reverse }
+
 @media (max-width: 1040px) {
   main { display: block }
   .notebook { margin-top: 20px }
