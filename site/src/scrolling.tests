@@ -1,6 +1,6 @@
 // The page stays still under a press, though what's below the kitchen changes.
 import test_tabs { css, open_tab, wait }
-import ./screen { drawn, load, open_on_phone, score, scroll_down, take_hint, tap_at }
+import ./screen { drawn, load, open_on_phone, score, scroll_down, send, take_hint, tap_at }
 
 with test_tabs
 
@@ -33,4 +33,60 @@ test "at the foot of a phone's page, a second tap hurries the first belt" {
   wait(700ms)
   tap_at(tab, button)
   expect drawn(tab, "#belt-1 .back") == "E" and score(tab) == "1 belt"
+}
+
+test "the button stays put from before a belt is sent until it's home, whatever else changes" {
+  set_time_limit(120s)
+  (width, height) = each((280, 750), (390, 750), (700, 950), (1366, 600))
+  tab = open_tab("/?night=1")
+  tab.resize(width, height)
+  tab.set_frame_rate(4)
+
+  // Each of these has something that goes or shrinks as the belt sets off.
+  match each("blank notebook", "hint", "repeated belt") {
+    "blank notebook" => {}
+    "hint" => _ = take_hint(tab)
+    else => {
+      send(tab, "E")
+      tab.press_in("Cat", "enter")
+    }
+  }
+
+  tab.press("1")
+  scroll_down(tab, to_the_foot)
+  button = tab.bounding_box("Send the belt")
+  expect button.y >= 0.0
+  for key in ["s", "z", "s"] {
+    tab.press(key)
+    expect tab.bounding_box(css(".send")) == button
+  }
+
+  wait(2s)
+  expect not tab.is_visible("Call it back") and tab.bounding_box("Hurry it along") == button
+  wait(2s)
+  expect tab.bounding_box("Send the belt") == button
+}
+
+test "the button stays put as a belt is called back, if the page was scrolled since it was sent" {
+  tab = open_tab("/?night=1")
+  tab.resize(390, 750)
+  send(tab, "E")
+  for key in ["2", "s"] { tab.press(key) }
+  scroll_down(tab, to_the_foot)
+  button = tab.bounding_box("Hurry it along")
+  tab.press("z")
+  expect tab.bounding_box("Send the belt") == button
+}
+
+test "no spare room is left at the foot of the page once it's been scrolled up" {
+  tab = open_tab("/?night=1")
+  tab.resize(390, 750)
+  tab.press("1")
+  scroll_down(tab, to_the_foot)
+  for key in ["s", "s"] { tab.press(key) }
+  scroll_down(tab, -to_the_foot)
+  wait(100ms)
+  length = tab.bounding_box(css(".page")).height
+  tab.reload()
+  expect tab.bounding_box(css(".page")).height == length
 }
