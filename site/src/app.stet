@@ -14,6 +14,7 @@ import ./menu { Menu }
 import ./notebook { Notebook }
 import ./notices { Notices }
 import ./play
+import ./scrolling
 import ./stage { Stage }
 import ./words
 
@@ -28,6 +29,9 @@ claim before play.start_over(_) {
 claim before play.give_up(_) {
   dialog.confirm(title: "Give up and see the diners?") returned true
 }
+
+const ready_caption = "The plate on the left goes first. Click a plate to take it off."
+const moving_caption = "The belt is going round…"
 
 var shows_menu = false
 var shows_help = false
@@ -46,6 +50,7 @@ fn run(shortcut: Shortcut, is_held: Bool) {
 view Page() {
   <div
     class="page light"
+    style.min-height="calc({scrolling.held_at}px + 100dvh)"
     on.keydown={
       if @listener.press(event, keys.commands) is some(shortcut) {
         run(shortcut, is_held: event.repeat)
@@ -57,7 +62,9 @@ view Page() {
     <main>
       <section class="restaurant" id="restaurant" aria-label="The restaurant">
         <Stage/>
-        <p class="caption" role="status"><Caption/></p>
+        <p class="caption" role="status" data-ready={ready_caption} data-moving={moving_caption}>
+          <span><Caption/></span>
+        </p>
         if play.is_playing { <Kitchen/> } else { <Ending/> }
       </section>
       <Hand/>
@@ -90,12 +97,12 @@ view Caption() {
   if not play.is_playing {
     "Behind the curtain: {words.describe_seating(play.game.puzzle.seating)}."
   } else if conveyor.is_moving {
-    "The belt is going round…"
+    {moving_caption}
   } else if conveyor.round is some(round) {
     "{words.describe_return(round.returned)} Pick a dish to start the next belt."
   } else if conveyor.loaded.is_empty() {
     "Load up to {belt_length} plates, send them behind the curtain, and see which come back."
   } else {
-    "The plate on the left goes first. Click a plate to take it off."
+    {ready_caption}
   }
 }

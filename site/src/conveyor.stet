@@ -3,6 +3,7 @@ import widgets/toasts
 import ./belt { belt_length }
 import ./habits { Dish }
 import ./play { Departure }
+import ./scrolling
 import ./track
 
 const call_back_time = 1500ms
@@ -141,6 +142,7 @@ pub fn call_back() {
   claim never uses Storage
 
   belt = @departure.take() else return
+  scrolling.hold_still()
   run.stop()
   @shown = none
   @loaded = belt.plates
@@ -175,6 +177,7 @@ pub fn watch(index: Size) {
 action run(index: Size?) {
   restart if running
 
+  scrolling.hold_still()
   @shown = index
   @moved = if Window.matches_media("(prefers-reduced-motion: reduce)") { track.lap } else { 0.0 }
   started = await Window.next_frame()

@@ -37,7 +37,7 @@ test "at the foot of a phone's page, a second tap hurries the first belt" {
 
 test "the button stays put from before a belt is sent until it's home, whatever else changes" {
   set_time_limit(120s)
-  (width, height) = each((280, 750), (390, 750), (700, 950), (1366, 600))
+  (width, height) = each((280, 860), (390, 820), (700, 1000), (1366, 600))
   tab = open_tab("/?night=1")
   tab.resize(width, height)
   tab.set_frame_rate(4)

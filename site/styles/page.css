@@ -13,6 +13,10 @@
 }
 
 html, body { background: var(--paper); color: var(--ink) }
+
+/* Otherwise everything shifts when a new entry brings a scroll bar. */
+html { overflow-y: scroll }
+
 h1, h2, h3, p { margin: 0 }
 h2 { font-family: var(--font-heading); font-size: 1.3rem }
 button { touch-action: manipulation }

@@ -20,7 +20,12 @@
 .unload { position: absolute; top: 75%; width: 9%; height: 17%; min-height: 0; padding: 0; translate: -50% }
 .unload:hover { background: #fff4 }
 
-.caption { padding: 7px 14px; background: #35231f; color: #fbe7bd; font-size: 0.9rem; text-align: center }
+.caption { display: grid; place-items: center; padding: 7px 14px; background: #35231f; color: #fbe7bd; font-size: 0.9rem; text-align: center }
+
+/* The caption has room for its words both before and after a send, however they wrap. */
+.caption > span, .caption::before, .caption::after { grid-area: 1 / 1 }
+.caption::before { content: attr(data-ready); visibility: hidden }
+.caption::after { content: attr(data-moving); visibility: hidden }
 
 .kitchen { position: relative; display: flex; flex-wrap: wrap; align-items: center; gap: 8px; padding: 10px 12px }
 .dishes { display: grid; flex: 1 1 30rem; grid-template-columns: repeat(4, 1fr); gap: 6px }
@@ -36,8 +41,8 @@
 
 @media (max-width: 600px) {
   /* The caption keeps its height, so that the dishes don't move under a finger. */
-  .caption { display: grid; place-items: center; min-height: 3.3rem; font-size: 0.8rem }
-  .caption:has(+ .kitchen .call-back) { padding-right: calc(9.5rem + 16px) }
+  .caption { min-height: 3.3rem; font-size: 0.8rem }
+  .caption:has(+ .kitchen .call-back) > span, .caption::after { padding-right: calc(9.5rem + 2px) }
   .dish { flex-direction: column; gap: 0; font-size: 0.75rem }
   .send { flex: 1 }
 }
