@@ -1,5 +1,5 @@
-import test_tabs { css, open_blank_tab, open_tab, wait }
-import ./screen { seated }
+import test_tabs { BrowserTab, css, open_blank_tab, open_tab, wait }
+import ./screen { open_on_phone, score, scroll_down, seated }
 
 with test_tabs
 
@@ -52,4 +52,23 @@ test "a card that's in the hand when the player goes Back stays with its own puz
   expect seated(tab) == ["?"] and tab.count(css(".carried")) == 0
   tab.drag("Fox", "Seat 1, empty")
   expect seated(tab) == ["Fox"]
+}
+
+fn scrolled(tab: BrowserTab) -> F64 { -tab.bounding_box(css("body")).y }
+
+test "on a phone, the last card can be carried up to the seats" {
+  tab = open_on_phone("/?night=10", 390, 664)
+  scroll_down(tab, 400.0)
+  expect tab.bounding_box("Seat 3, empty").y < -100.0
+  tab.finger_down("Pig", 20.0, 20.0)
+  wait(1s)
+  tab.finger_move(css("body"), 195.0, scrolled(tab) + 5.0)
+  wait(3s)
+  expect tab.bounding_box("Seat 3, empty").y >= 0.0
+  tab.finger_move("Seat 3, empty", 20.0, 40.0)
+  tab.finger_up()
+  expect seated(tab) == ["?", "?", "Pig", "?", "?"] and score(tab) == "0 belts"
+  dropped_at = scrolled(tab)
+  wait(500ms)
+  expect scrolled(tab) == dropped_at
 }
