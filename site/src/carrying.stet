@@ -25,6 +25,20 @@ task let_go_for_each_puzzle {
   let_go()
 }
 
+task scroll_near_edges {
+  run while @is_carrying
+
+  var last_frame = await Window.next_frame()
+  loop {
+    now = await Window.next_frame()
+    @drag.scroll_near_edges(document.body, now - last_frame)
+    last_frame = now
+
+    // The seats may have moved under a pointer that's still.
+    aim()
+  }
+}
+
 pub fn press(habit: Habit, event: PointerEvent) {
   if play.is_playing { @drag.begin(habit, event.handle) }
 }
