@@ -2,8 +2,8 @@
 import test_tabs { BrowserTab, css, open_tab, wait }
 import ./puzzle { Puzzle }
 import ./screen {
-  answer, drawn, give_up, hint_shown, load, open_puzzle, score, seat, seated, send, start_over,
-  take_hint,
+  answer, drawn, give_up, hint_shown, load, open_puzzle, score, seat, seated, send, set_off,
+  start_over, take_hint,
 }
 
 with test_tabs
@@ -140,4 +140,22 @@ test "on a small phone, the hint and its button are on the screen together" {
   }
 
   expect not tab.overflows_horizontally(css("html"))
+}
+
+test "the hint by the button outlasts a repeated belt, and makes way for a new one" {
+  tab = open_tab("/?night=2")
+  set_off(tab, "SCCC")
+  wait(4s)
+  expect take_hint(tab) == "Seat 1 must be Cat."
+  set_off(tab, "SCCC")
+  for pause in [0s, 2s, 2s] {
+    wait(pause)
+    expect hint_shown(tab) == "Seat 1 must be Cat."
+  }
+
+  set_off(tab, "E")
+  expect hint_shown(tab) == ""
+  wait(500ms)
+  tab.click("Call it back")
+  expect hint_shown(tab) == "Seat 1 must be Cat." and score(tab) == "2 belts"
 }

@@ -1,5 +1,5 @@
 // Fox is hidden on night 1, Cat and Owl on night 2, and Mouse, Bear and Fox on night 4.
-import test_tabs { BrowserTab, css, open_tab, wait }
+import test_tabs { BrowserTab, css, open_tab, role, wait }
 import ./screen {
   answer, drawn, give_up, hint_shown, score, seat, seated, send, set_off, take_hint,
 }
@@ -182,4 +182,30 @@ test "a double click on Call it back leaves every plate loaded and unsent" {
   tab.double_click("Call it back")
   expect drawn(tab, ".belt") == "ESPCESPC" and tab.is_enabled("Send the belt")
   expect not tab.bounding_boxes(css("main button")).any(button => button.overlaps(call_back))
+}
+
+test "a belt that's out can't be changed until it's called back" {
+  tab = open_tab("/?night=4")
+  set_off(tab, "CCEP")
+  wait(500ms)
+  for key in ["1", "backspace"] { tab.press(key) }
+  expect drawn(tab, ".belt") == "CCEP"
+  expect tab.is_disabled("Clear") and tab.count(css(".unload")) == 0
+  for key in ["z", "backspace", "s"] { tab.press(key) }
+  expect drawn(tab, ".belt") == "CCE"
+  wait(4s)
+  expect drawn(tab, ".belt") == "..E" and score(tab) == "1 belt"
+}
+
+test "the key doesn't call a belt back while the help is open" {
+  tab = open_tab("/?night=2")
+  set_off(tab, "SCCC")
+  wait(300ms)
+  tab.press("?")
+  expect tab.is_visible(role(:dialog, "How to play"))
+  wait(300ms)
+  tab.press("z")
+  wait(4s)
+  tab.click("Close")
+  expect drawn(tab, ".belt") == ".CC." and score(tab) == "1 belt"
 }

@@ -1,5 +1,5 @@
 import test_tabs { css, open_tab, wait }
-import ./screen { answer, drawn, give_up, send }
+import ./screen { answer, drawn, give_up, score, send }
 
 with test_tabs
 
@@ -51,4 +51,17 @@ test "however and whenever a belt is hurried, the plates that were waiting come 
   wait(1s)
   expect tab.texts(css(".score strong")) == ["2 belts"]
   expect drawn(tab, ".belt") == "CCP" and tab.is_enabled("Send the belt")
+}
+
+test "with reduced motion, a disproving belt is home at once, and the waiting plates follow" {
+  tab = open_tab("/?night=4")
+  tab.set_reduced_motion(true)
+  screen.load(tab, "SPC")
+  answer(tab, ["Mouse", "Cat", "Fox"])
+  expect (drawn(tab, "#belt-1 .sent"), drawn(tab, "#belt-1 .back")) == ("E", ".")
+  expect score(tab) == "2 belts" and not tab.is_visible("Hurry it along")
+  wait(500ms)
+  expect drawn(tab, ".belt") == "."
+  wait(1s)
+  expect drawn(tab, ".belt") == "SPC" and tab.is_enabled("Send the belt")
 }

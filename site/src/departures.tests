@@ -1,6 +1,8 @@
 // A belt between being sent and being written down. Cat and Owl are hidden on night 2.
 import test_tabs { BrowserTab, css, open_tab, wait }
-import ./screen { answer, drawn, give_up, score, send, set_off, start_over, storage_key, take_hint }
+import ./screen {
+  answer, drawn, give_up, hint_shown, score, send, set_off, start_over, storage_key, take_hint,
+}
 
 with test_tabs
 
@@ -114,4 +116,42 @@ test "belts add up when nothing can be saved" {
   }
 
   expect score(tab) == "3 belts" and drawn(tab, "#belt-3 .back") == ".CC."
+}
+
+test "a belt that's loaded again from its own entry counts at once, and is then a repeat" {
+  tab = open_tab("/?night=2")
+  set_off(tab, "SCCC")
+  wait(500ms)
+  tab.click("Load again: belt 1")
+  expect drawn(tab, "#belt-1 .back") == ".CC." and score(tab) == "1 belt"
+  expect drawn(tab, ".belt") == "SCCC" and not tab.is_visible("Call it back")
+  tab.click("Send the belt")
+  expect tab.is_visible("That's the same as belt 1, so it's free.")
+  wait(4s)
+  expect drawn(tab, ".belt") == ".CC." and tab.texts(css(".entry h3")) == ["Belt 1"]
+}
+
+test "loading a suggested belt counts the one that's out, and doesn't send the new one" {
+  tab = open_tab("/?night=2")
+  expect take_hint(tab) == "Try this belt."
+  set_off(tab, "SCCC")
+  wait(500ms)
+  tab.click(css(".notebook .hint button"))
+  for pause in [0s, 5s] {
+    wait(pause)
+    expect drawn(tab, "#belt-1 .back") == ".CC." and score(tab) == "2 belts"
+    expect drawn(tab, ".belt") == "PCESEESS" and tab.is_enabled("Send the belt")
+    expect hint_shown(tab) == ""
+  }
+}
+
+test "a belt that another tab has written in the meantime comes home, and counts once" {
+  (one, other) = (open_tab("/?night=2"), open_tab("/?night=2"))
+  set_off(one, "SCCC")
+  wait(300ms)
+  send(other, "SCCC")
+  wait(4s)
+  expect drawn(one, ".belt") == ".CC." and one.texts(css(".entry h3")) == ["Belt 1"]
+  expect one.count(css(".toast")) == 0
+  expect score(one) == "1 belt" and score(other) == "1 belt"
 }

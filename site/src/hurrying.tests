@@ -75,3 +75,19 @@ test "the button hurries a belt that disproves a seating at once, even just afte
   tab.click("Hurry it along")
   expect tab.is_visible("Send the belt") and score(tab) == "3 belts"
 }
+
+test "a belt that's being watched can be hurried, though not called back" {
+  tab = open_tab("/?night=2")
+  set_off(tab, "SCCC")
+  wait(4s)
+  answer(tab, ["Cat", "Owl"])
+  wait(9s)
+  tab.click("Watch belt 1")
+  wait(500ms)
+  before = tab.screen()
+  tab.press("z")
+  expect tab.screen() == before and drawn(tab, ".belt") == "SCCC"
+  tab.press("s")
+  expect drawn(tab, ".belt") == ".CC." and tab.is_visible("Solved in 1 belt!")
+  expect [1, 2].map(seat => drawn(tab, "#diner-{seat} .helpings")) == ["S", "C"]
+}
