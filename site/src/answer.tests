@@ -1,6 +1,6 @@
 // The hidden diners here are Mouse, Bear and Fox, and the spare cards are Cat and Owl.
 import test_tabs { css, open_tab, wait }
-import ./screen { answer, caption, drawn, give_up, load, send }
+import ./screen { answer, caption, drawn, give_up, load, score, send, start_over }
 
 with test_tabs
 
@@ -35,7 +35,7 @@ test "a wrong seating costs two belts once, and comes with a belt that disproves
   expect tab.texts(css(".advice")) == ["Belt 1 rules this seating out."]
   tab.click("Lift the curtain")
   expect tab.is_visible("Belt 1 already rules that seating out, so this try was free.")
-  expect tab.texts(css(".score strong")) == ["2 belts"]
+  expect score(tab) == "2 belts"
   expect tab.count(css(".diner")) == 0
 }
 
@@ -58,8 +58,7 @@ test "giving up asks first, and earns no stars" {
   tab.click("Keep cooking")
   expect tab.is_visible("Cross out Cat")
   expect tab.count(css(".diner")) == 0
-  tab.click("Give up")
-  tab.click("Show me")
+  give_up(tab)
   expect not tab.is_visible("Cross out Cat")
   expect tab.is_visible("No belt was sent, so everyone went home hungry.")
   expect caption(tab) == "Behind the curtain: Mouse, Bear, Fox."
@@ -85,7 +84,8 @@ test "a finished puzzle takes no plates, and starting over stops the belt that's
   give_up(tab)
   for key in ["s", "1", "s"] { tab.press(key) }
   expect drawn(tab, ".belt") == "E." and tab.count(css(".entry")) == 1
-  for button in ["Watch belt 1", "Start over", "Replay"] { tab.click(button) }
+  tab.click("Watch belt 1")
+  start_over(tab)
   tab.press("2")
   expect drawn(tab, ".belt") == "S"
 }

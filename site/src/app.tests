@@ -1,5 +1,5 @@
 import test_tabs { css, open_tab }
-import ./screen { drawn, load, send }
+import ./screen { drawn, send, set_off }
 
 with test_tabs
 
@@ -46,8 +46,7 @@ test "the help mentions calling a belt back, and lists its key" {
 test "with reduced motion, a belt comes back at once" {
   tab = open_tab("/")
   tab.set_reduced_motion(true)
-  load(tab, "ES")
-  tab.click("Send the belt")
+  set_off(tab, "ES")
   expect drawn(tab, "#belt-1 .back") == "E."
 }
 

@@ -1,17 +1,13 @@
 // Fox is hidden on night 1, and Cat and Owl on night 2.
-import test_tabs { BrowserTab, css, open_tab, wait }
+import test_tabs { css, open_tab, wait }
 import ./puzzle { Puzzle }
 import ./screen {
-  answer, drawn, give_up, hint_shown, load, open_puzzle, score, seat, seated, send, set_off,
-  start_over, take_hint,
+  answer, drawn, ending_of, give_up, hint_shown, load, score, seat, seated, send, send_loaded,
+  set_off, start_over, take_hint,
 }
+import ./storing { open_puzzle }
 
 with test_tabs
-
-// What the ending says, and how many stars it shows.
-fn ending_of(tab: BrowserTab) -> (Text, Int) {
-  (tab.texts(css(".ending h2, .ending p")).join(" "), tab.count(css(".ending .earned")))
-}
 
 test "each new hint costs one, and one that's repeated or approves the seating is free" {
   tab = open_tab("/?night=2")
@@ -79,7 +75,7 @@ test "hints finish a night that three belts have left open" {
   seat(tab, "Panda", 4)
   expect take_hint(tab) == "Try this belt."
   tab.click("Load it")
-  send(tab, "")
+  send_loaded(tab)
   expect tab.texts(css("#belt-4 h3, #belt-4 .suspects")) == ["Belt 4", "Only 1 seating is left"]
   seat(tab, "Fox", 2)
   tab.click("Lift the curtain")

@@ -1,5 +1,5 @@
 import test_tabs { css, open_tab, wait }
-import ./screen { answer, drawn, give_up, score, send }
+import ./screen { answer, drawn, give_up, score, send, start_over }
 
 with test_tabs
 
@@ -16,7 +16,7 @@ test "a belt that's being watched stops when another tab starts the puzzle over"
   (one, other) = (open_tab("/?night=1"), open_tab("/?night=1"))
   send(one, "ES")
   give_up(one)
-  for button in ["Start over", "Replay"] { other.click(button) }
+  start_over(other)
   expect one.is_enabled("Add salmon")
 }
 
@@ -25,7 +25,7 @@ test "a double click on Hurry doesn't send the plates that were waiting" {
   screen.load(tab, "CCP")
   answer(tab, ["Cat"])
   tab.double_click("Hurry it along")
-  expect tab.texts(css(".score strong")) == ["2 belts"]
+  expect score(tab) == "2 belts"
 }
 
 test "however and whenever a belt is hurried, the plates that were waiting come back unsent" {
@@ -49,7 +49,7 @@ test "however and whenever a belt is hurried, the plates that were waiting come 
   }
 
   wait(1s)
-  expect tab.texts(css(".score strong")) == ["2 belts"]
+  expect score(tab) == "2 belts"
   expect drawn(tab, ".belt") == "CCP" and tab.is_enabled("Send the belt")
 }
 

@@ -1,17 +1,11 @@
 // A belt between being sent and being written down. Cat and Owl are hidden on night 2.
-import test_tabs { BrowserTab, css, open_tab, wait }
+import test_tabs { css, open_tab, wait }
 import ./screen {
-  answer, drawn, give_up, hint_shown, score, send, set_off, start_over, storage_key, take_hint,
+  answer, drawn, give_up, hint_shown, refusal, score, send, set_off, start_over, take_hint,
 }
+import ./storing { copy_save }
 
 with test_tabs
-
-const refusal = "Another tab has changed this puzzle, so that move wasn't made."
-
-// Gives a tab the save from another browser, without its hearing.
-fn copy_unheard(from: BrowserTab, to: BrowserTab) {
-  to.store(:local, storage_key, from.stored(:local, storage_key), is_heard: false)
-}
 
 test "a belt is written down after a second and a half, even in a hidden tab" {
   (one, other) = (open_tab("/?night=2"), open_tab("/?night=2"))
@@ -79,7 +73,7 @@ test "a belt is written after another tab's moves, whether or not its tab heard 
   set_off(one, "SCCC")
   send(other, "E")
   _ = take_hint(other)
-  if not is_heard { copy_unheard(other, one) }
+  if not is_heard { copy_save(other, one, is_heard: false) }
   wait(4s)
   expect score(one) == "3 belts" and not one.is_visible(refusal)
   expect drawn(one, ".belt") == ".CC." and drawn(one, "#belt-2 .back") == ".CC."
@@ -100,7 +94,7 @@ test "a belt isn't written in a replay that began after it was sent" {
   set_off(one, "SCCC")
   give_up(other)
   start_over(other)
-  copy_unheard(other, one)
+  copy_save(other, one, is_heard: false)
   wait(4s)
   expect one.is_visible(refusal) and score(one) == "0 belts"
   expect drawn(one, ".belt") == "SCCC" and one.is_enabled("Send the belt")

@@ -100,7 +100,7 @@ test "a hint costs one the first time, and counts against the stars" {
   expect game.stars() == 2 and game.notes.size == 2 and game.replay().belts_used() == 0
 }
 
-// The ticket's list, read word for word. None stands for a suggested belt.
+// README.md's table of hints, read word for word. None stands for a suggested belt.
 fn model_hint(hand: [Habit], left: [List<Habit>], guess: Guess) -> Hint? {
   var hints = List<Hint>()
   for seat, card in guess.seats {

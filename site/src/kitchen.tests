@@ -1,13 +1,12 @@
 import test_tabs { css, open_tab, wait }
-import ./screen { caption, drawn, load, send }
+import ./screen { caption, drawn, load, send, set_off }
 
 with test_tabs
 
 test "a belt goes behind the curtain, and comes back with gaps" {
   tab = open_tab("/?night=4")
   expect tab.is_disabled("Send the belt")
-  load(tab, "CSPEPC")
-  tab.click("Send the belt")
+  set_off(tab, "CSPEPC")
   wait(500ms)
   expect drawn(tab, ".belt") == "CSPEPC"
   expect tab.is_disabled("Add salmon")

@@ -1,5 +1,5 @@
 import test_tabs { css, open_tab, wait }
-import ./screen { answer, drawn, give_up, load, seated, send }
+import ./screen { answer, drawn, give_up, load, seated, send, set_off, start_over }
 
 with test_tabs
 
@@ -22,7 +22,8 @@ test "the menu shows each night's stars, even once it's started over" {
   tab.click("Puzzles")
   expect tab.name_of(css(".nights a:nth-child(2) .stars")) == "2 of 3 stars"
   expect tab.count(css(".nights .earned")) == 2
-  for button in ["Close", "Start over", "Replay"] { tab.click(button) }
+  tab.click("Close")
+  start_over(tab)
   expect seated(tab) == ["?", "?"] and tab.count(css(".entry")) == 0
   tab.click("Puzzles")
   expect tab.count(css(".nights .earned")) == 2
@@ -30,8 +31,7 @@ test "the menu shows each night's stars, even once it's started over" {
 
 test "a moving belt stays with its own puzzle" {
   tab = open_tab("/")
-  load(tab, "ES")
-  tab.click("Send the belt")
+  set_off(tab, "ES")
   tab.click("Puzzles")
   tab.click(css(".nights a:nth-child(3)"))
   load(tab, "C")
@@ -47,10 +47,7 @@ test "a walk-in party's address gives a friend the same diners" {
   tab.click("Party of four")
   expect tab.is_visible("1,680 ways")
   friend = open_tab(tab.address(), browser: "phone")
-  for player in [tab, friend] {
-    player.click("Give up")
-    player.click("Show me")
-  }
+  for player in [tab, friend] { give_up(player) }
 
   expect tab.count(css(".diner")) == 4
   expect friend.texts(css(".diner text")) == tab.texts(css(".diner text"))

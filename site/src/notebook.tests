@@ -1,6 +1,8 @@
 // The hidden diners here are Mouse, Bear and Fox, and the spare cards are Cat and Owl.
 import test_tabs { BrowserTab, css, open_tab, wait }
-import ./screen { answer, caption, drawn, give_up, load, seat, send, take_hint }
+import ./screen {
+  answer, caption, drawn, give_up, score, seat, send, send_loaded, set_off, take_hint,
+}
 
 with test_tabs
 
@@ -22,8 +24,7 @@ test "each belt is written down, with how many seatings are left" {
 
 test "a belt's result is held back until it has come round" {
   tab = open_tab("/?night=4")
-  load(tab, "CCC")
-  tab.click("Send the belt")
+  set_off(tab, "CCC")
   expect drawn(tab, "#belt-1 .back") == ""
   wait(4s)
   expect drawn(tab, "#belt-1 .back") == "..C"
@@ -97,8 +98,8 @@ test "a belt can be loaded again, and costs nothing unless it's changed" {
   send(tab, "CEP")
   tab.click("Load again: belt 1")
   expect drawn(tab, ".belt") == "CEP"
-  send(tab, "")
-  expect tab.texts(css(".score strong")) == ["1 belt"]
+  send_loaded(tab)
+  expect score(tab) == "1 belt"
   tab.click("Load again: belt 1")
   send(tab, "S")
   expect drawn(tab, "#belt-2 .sent") == "CEPS"
@@ -115,7 +116,8 @@ test "each belt's count takes in the belts before it" {
 test "once the curtain is up, the real diners take the place of the player's" {
   tab = open_tab("/?night=4")
   send(tab, "SC")
-  for button in ["Cat", "Give up", "Show me"] { tab.click(button) }
+  tab.click("Cat")
+  give_up(tab)
   expect [meal(tab, 1), meal(tab, 2)] == ["Mouse takes the salmon", "Bear takes the cucumber"]
   expect tab.texts(css(".seated strong")) == ["Fox", "Bear", "Mouse"]
   expect tab.texts(css(".seat-badge")) == ["Seat 3", "Seat 2", "Seat 1"]
@@ -127,7 +129,7 @@ test "with several belts written down, the one that's asked for is the one that 
   for belt in ["CCC", "SEEPEC", "PCCES"] { send(tab, belt) }
   tab.click("Load again: belt 2")
   expect drawn(tab, ".belt") == "SEEPEC"
-  send(tab, "")
+  send_loaded(tab)
   expect tab.is_visible("That's the same as belt 2, so it's free.")
   expect drawn(tab, ".belt") == "...PE." and tab.texts(css(".current h3")) == ["Belt 2"]
   give_up(tab)
@@ -148,15 +150,14 @@ test "a rejection names the belt that disproves the seating, and no other" {
   expect tab.texts(css(".advice")) == ["Belt 2 rules this seating out."]
   tab.click("Lift the curtain")
   expect tab.is_visible("Belt 2 already rules that seating out, so this try was free.")
-  expect tab.texts(css(".score strong")) == ["4 belts"]
+  expect score(tab) == "4 belts"
 }
 
 test "the advice tells no more than the belts that have come back" {
   tab = open_tab("/?night=4")
   for card in ["Mouse", "Cat", "Fox"] { tab.press_in(card, "enter") }
   expect tab.texts(css(".advice")) == ["No belt rules this out yet. A wrong answer costs 2 belts."]
-  load(tab, "E")
-  tab.click("Send the belt")
+  set_off(tab, "E")
   expect tab.texts(css(".advice")) == ["Wait for the belt to come back."]
   wait(4s)
   expect tab.texts(css(".advice")) == ["Belt 1 rules this seating out."]

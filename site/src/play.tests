@@ -1,11 +1,9 @@
-import json
-import test_tabs { BrowserTab, css, open_blank_tab, wait }
+import test_tabs { BrowserTab, wait }
 import ./helpers { plates_of }
-import ./screen { drawn, load, storage_key }
+import ./screen { drawn, load, refusal, score }
+import ./storing { current_save, open_save, replace_save, save_of_night_1 }
 
 with test_tabs
-
-const refusal = "Another tab has changed this puzzle, so that move wasn't made."
 
 type History = fresh | one_belt | another_belt | one_hint | given_up | solved
 
@@ -25,15 +23,11 @@ fn sheet_after(history: History) -> Sheet {
   night
 }
 
-fn save_after(history: History) -> Text {
-  `{"sheets":{"night 1":` + json.encode(sheet_after(history)) + `}}`
-}
+fn save_after(history: History) -> Text { save_of_night_1(sheet_after(history)) }
 
 // Opens a game, and takes the steps that lead up to this button.
 fn open_before(button: Str, history: History) -> BrowserTab {
-  tab = open_blank_tab()
-  tab.store(:local, storage_key, save_after(history))
-  tab.visit("/?night=1")
+  tab = open_save(save_after(history), "/?night=1")
   match button {
     "Send the belt" => load(tab, "S")
     "Show me" => tab.click("Give up")
@@ -55,26 +49,26 @@ test "a move changes the game that the player chose it for, and no other" {
 
   newest = each(History.all)
   tab = open_before(button, seen)
-  tab.store(:local, storage_key, save_after(newest), is_heard: false)
+  replace_save(tab, save_after(newest), is_heard: false)
   tab.click(button)
   expect tab.is_visible(refusal) == (newest != seen)
   if button == "Send the belt" { wait(1600ms) }
-  expect (tab.stored(:local, storage_key) != save_after(newest)) == (newest == seen)
+  expect (current_save(tab) != save_after(newest)) == (newest == seen)
 }
 
 test "a yes is about the game that was on the screen when the question was asked" {
   (seen, button) = each((History.one_belt, "Show me"), (History.given_up, "Replay"))
   tab = open_before(button, seen)
-  tab.store(:local, storage_key, save_after(:another_belt))
+  replace_save(tab, save_after(:another_belt))
   tab.click(button)
-  expect tab.stored(:local, storage_key) == save_after(:another_belt)
+  expect current_save(tab) == save_after(:another_belt)
 }
 
 test "a belt that's refused stays loaded, and goes once the tab has caught up" {
   tab = open_before("Send the belt", :fresh)
-  tab.store(:local, storage_key, save_after(:another_belt), is_heard: false)
+  replace_save(tab, save_after(:another_belt), is_heard: false)
   tab.click("Send the belt")
-  expect tab.texts(css(".score strong")) == ["1 belt"]
+  expect score(tab) == "1 belt"
   tab.click("Send the belt")
   wait(1600ms)
   expect drawn(tab, "#belt-2 .sent") == "S"

@@ -1,5 +1,8 @@
-import test_tabs { BrowserTab, css, open_tab, wait }
-import ./screen { answer, drawn, give_up, load, seated, send, stars_in_menu, storage_key }
+import test_tabs { css, open_tab, wait }
+import ./screen {
+  answer, drawn, give_up, load, score, seated, send, set_off, stars_in_menu, start_over,
+}
+import ./storing { edit_save, replace_save }
 
 with test_tabs
 
@@ -8,8 +11,7 @@ const first_release_save: [u8] = embed "first_release_save.json"
 test "a reload keeps the cards, and doesn't take back a belt that's on its way" {
   tab = open_tab("/?night=4")
   tab.click("Owl")
-  load(tab, "CCC")
-  tab.click("Send the belt")
+  set_off(tab, "CCC")
   tab.reload()
   expect seated(tab) == ["Owl", "?", "?"]
   expect drawn(tab, "#belt-1 .back") == "..C"
@@ -25,10 +27,8 @@ test "an address that names no puzzle opens the first night that's unsolved" {
 
 test "two tabs cook for the same diners at once" {
   (one, other) = (open_tab("/?night=1"), open_tab("/?night=1"))
-  load(one, "ES")
-  load(other, "SE")
-  one.click("Send the belt")
-  other.click("Send the belt")
+  set_off(one, "ES")
+  set_off(other, "SE")
   wait(4s)
   expect (drawn(one, ".belt"), drawn(other, ".belt")) == ("E.", "SE")
   load(one, "CC")
@@ -47,10 +47,9 @@ test "the game can be played when nothing can be saved" {
 test "a saved belt that the diners couldn't have left isn't believed" {
   tab = open_tab("/")
   send(tab, "ES")
-  text = tab.stored(:local, storage_key) else panic("nothing was saved")
-  tab.store(:local, storage_key, text.replace(`["egg",null]`, `[null,null]`))
+  edit_save(tab, `["egg",null]`, `[null,null]`)
   tab.reload()
-  expect tab.texts(css(".score strong")) == ["0 belts"]
+  expect score(tab) == "0 belts"
 }
 
 test "a night keeps its stars when another night's save can't be read" {
@@ -58,7 +57,7 @@ test "a night keeps its stars when another night's save can't be read" {
   answer(tab, ["Fox"])
   tab.click("Next night")
   send(tab, "ES")
-  change_unheard(tab, `["egg",null]`, `[null,null]`)
+  edit_save(tab, `["egg",null]`, `[null,null]`, is_heard: false)
   tab.reload()
   expect stars_in_menu(tab) == [3, 0, 0, 0, 0, 0, 0, 0, 0, 0]
 }
@@ -75,7 +74,7 @@ test "starting over asks first, and erases only that puzzle's game" {
   for button in ["Start over", "Cancel"] { tab.click(button) }
   expect tab.is_visible("Solved in 0 belts!")
   expect stars_in_menu(tab) == [2, 3, 0, 0, 0, 0, 0, 0, 0, 0]
-  for button in ["Start over", "Replay"] { tab.click(button) }
+  start_over(tab)
   expect stars_in_menu(tab) == [2, 3, 0, 0, 0, 0, 0, 0, 0, 0]
 
   // The same diners are still there.
@@ -108,18 +107,11 @@ test "a night that was given up is still the next one to play" {
   expect tab.is_visible("Night 1: A Lone Regular")
 }
 
-// Changes what's saved without telling the tab, as happens to one that's frozen in the background.
-fn change_unheard(tab: BrowserTab, from: Str, to: Str) {
-  text = tab.stored(:local, storage_key) else panic("nothing was saved")
-  expect text.contains(from)
-  tab.store(:local, storage_key, text.replace(from, to), is_heard: false)
-}
-
 test "a tab that missed the end of a puzzle catches up, and doesn't play on" {
   tab = open_tab("/?night=1")
   tab.press_in("Fox", "enter")
   load(tab, "ES")
-  change_unheard(tab, `"playing"`, `"given_up"`)
+  edit_save(tab, `"playing"`, `"given_up"`, is_heard: false)
   tab.click(each("Send the belt", "Lift the curtain"))
   expect tab.texts(css(".ending h2")) == ["You gave up after 0 belts."]
 }
@@ -127,7 +119,7 @@ test "a tab that missed the end of a puzzle catches up, and doesn't play on" {
 test "the seating that's judged is the one that the player sees" {
   tab = open_tab("/?night=1")
   tab.press_in("Fox", "enter")
-  change_unheard(tab, `"seats":["fox"]`, each(`"seats":[null]`, `"seats":["cat"]`))
+  edit_save(tab, `"seats":["fox"]`, each(`"seats":[null]`, `"seats":["cat"]`), is_heard: false)
   tab.click("Lift the curtain")
   expect tab.texts(css(".ending h2")) == ["Solved in 0 belts!"]
 }
@@ -136,7 +128,7 @@ test "a yes to erasing one game doesn't erase the next, which another tab has be
   (one, other) = (open_tab("/?night=2"), open_tab("/?night=2"))
   give_up(one)
   one.click("Start over")
-  for button in ["Start over", "Replay"] { other.click(button) }
+  start_over(other)
   answer(other, ["Cat", "Owl"])
   one.click("Replay")
   expect stars_in_menu(other)[1] == 1
@@ -148,9 +140,9 @@ test "a tab that missed a fresh start isn't charged for a try that it shows to b
   tab.press_in("Cat", "enter")
   send(tab, "S")
   expect tab.is_visible("Belt 1 rules this seating out.")
-  change_unheard(tab, `[{"plates":["salmon"],"returned":["salmon"]}]`, `[]`)
+  edit_save(tab, `[{"plates":["salmon"],"returned":["salmon"]}]`, `[]`, is_heard: false)
   tab.click("Lift the curtain")
-  expect tab.texts(css(".score strong")) == ["0 belts"]
+  expect score(tab) == "0 belts"
 }
 
 test "plates that were never sent are cleared away when another tab ends the puzzle" {
@@ -168,12 +160,12 @@ test "plates that were never sent are cleared away when another tab ends the puz
 // The layout is checked against saved/, but that doesn't know the keys that the sheets go under.
 test "progress that the first release saved still opens" {
   tab = open_tab("/")
-  tab.store(:local, storage_key, first_release_save.utf8_lossy())
+  replace_save(tab, first_release_save.utf8_lossy())
   expect stars_in_menu(tab) == [2, 0, 0, 0, 0, 0, 0, 0, 0, 0]
   expect tab.is_visible("Disproves Cat. Counts as 2 belts.")
   tab.visit("/?party=three&deal=1")
   expect drawn(tab, "#belt-1 .back") == "E..C"
   expect seated(tab) == ["Panda", "?", "?"]
   expect tab.texts(css(".crossed-out strong")) == ["Frog"]
-  expect tab.count(css(".hint")) == 0 and tab.texts(css(".score strong")) == ["1 belt"]
+  expect tab.count(css(".hint")) == 0 and score(tab) == "1 belt"
 }

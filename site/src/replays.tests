@@ -1,16 +1,12 @@
 // Fox is hidden on night 1, and Cat and Owl on night 2.
-import test_tabs { BrowserTab, css, open_blank_tab, open_tab }
-import ./screen { answer, drawn, give_up, seated, send, stars_in_menu, start_over, storage_key }
+import test_tabs { css, open_tab }
+import ./screen { answer, drawn, ending_of, give_up, seated, send, stars_in_menu, start_over }
+import ./storing { copy_save, open_save }
 
 with test_tabs
 
 const replay_note = "Replay: a win earns one star."
 const save_before_replays: [u8] = embed "save_before_replays.json"
-
-// What the ending says, and how many stars it shows.
-fn ending_of(tab: BrowserTab) -> (Text, Int) {
-  (tab.texts(css(".ending h2")).join(""), tab.count(css(".ending .earned")))
-}
 
 test "a night that's started over keeps its stars, and still counts as solved" {
   tab = open_tab("/?night=1")
@@ -18,7 +14,7 @@ test "a night that's started over keeps its stars, and still counts as solved" {
   expect drawn(tab, "#belt-1 .back") == "E.S"
   tab.click("Cross out Cat")
   answer(tab, ["Fox"])
-  expect ending_of(tab) == ("Solved in 1 belt!", 3)
+  expect ending_of(tab) == ("Solved in 1 belt! Par is 1.", 3)
 
   won = tab.screen()
   tab.click("Start over")
@@ -34,7 +30,7 @@ test "a night that's started over keeps its stars, and still counts as solved" {
 
   tab.visit("/?night=1")
   give_up(tab)
-  expect ending_of(tab) == ("You gave up after 0 belts.", 3)
+  expect ending_of(tab) == ("You gave up after 0 belts. Par is 1.", 3)
   tab.visit("/")
   expect tab.is_visible("Night 2: Who Sat First?")
 }
@@ -46,7 +42,7 @@ test "copying the answer after giving up earns one star" {
   start_over(tab)
   expect tab.has_text(css(".notebook"), replay_note)
   answer(tab, ["Cat", "Owl"])
-  expect ending_of(tab) == ("Solved on a replay in 0 belts.", 1)
+  expect ending_of(tab) == ("Solved on a replay in 0 belts. Par is 2.", 1)
   expect not tab.is_visible(replay_note)
   expect stars_in_menu(tab)[1] == 1
 }
@@ -55,12 +51,12 @@ test "a replay that takes fewer belts leaves the first game's stars" {
   tab = open_tab("/?night=1")
   for belt in ["E", "S"] { send(tab, belt) }
   answer(tab, ["Fox"])
-  expect ending_of(tab) == ("Solved in 2 belts!", 2)
+  expect ending_of(tab) == ("Solved in 2 belts! Par is 1.", 2)
   start_over(tab)
   send(tab, "E")
   expect tab.is_visible(replay_note)
   answer(tab, ["Fox"])
-  expect ending_of(tab) == ("Solved on a replay in 1 belt.", 2)
+  expect ending_of(tab) == ("Solved on a replay in 1 belt. Par is 1.", 2)
 }
 
 test "a night that's given up twice is unsolved until a replay is won, even after a reload" {
@@ -68,7 +64,7 @@ test "a night that's given up twice is unsolved until a replay is won, even afte
   give_up(tab)
   start_over(tab)
   give_up(tab)
-  expect ending_of(tab) == ("You gave up after 0 belts.", 0)
+  expect ending_of(tab) == ("You gave up after 0 belts. Par is 1.", 0)
   expect stars_in_menu(tab)[0] == 0 and not tab.is_visible(replay_note)
   tab.visit("/")
   expect tab.is_visible("Night 1: A Lone Regular")
@@ -76,7 +72,7 @@ test "a night that's given up twice is unsolved until a replay is won, even afte
   start_over(tab)
   tab.reload()
   answer(tab, ["Fox"])
-  expect ending_of(tab) == ("Solved on a replay in 0 belts.", 1)
+  expect ending_of(tab) == ("Solved on a replay in 0 belts. Par is 1.", 1)
   tab.visit("/")
   expect tab.is_visible("Night 2: Who Sat First?")
 }
@@ -96,24 +92,22 @@ test "a walk-in party's replay is a replay in a second tab too" {
   expect other.is_visible(replay_note)
   answer(other, ["Panda", "Monkey", "Owl"])
   for tab in [one, other] {
-    expect ending_of(tab) == ("Solved on a replay in 0 belts.", 1)
+    expect ending_of(tab) == ("Solved on a replay in 0 belts. Par is 3.", 1)
   }
 }
 
 test "a tab that missed a whole game can't take the replay for a first game" {
   (first_wins, stars) = each((false, 1), (true, 3))
-
-  // The second tab is in a browser of its own, so that it can be given the save without hearing.
   (one, other) = (open_tab("/?night=2"), open_tab("/?night=2", browser: "frozen"))
   if first_wins { answer(one, ["Cat", "Owl"]) } else { give_up(one) }
   start_over(one)
-  other.store(:local, storage_key, one.stored(:local, storage_key), is_heard: false)
+  copy_save(one, other, is_heard: false)
 
   expect not other.is_visible(replay_note)
   other.press_in("Cat", "enter")
   expect seated(other) == ["?", "?"] and other.is_visible(replay_note)
   answer(other, ["Cat", "Owl"])
-  expect ending_of(other) == ("Solved on a replay in 0 belts.", stars)
+  expect ending_of(other) == ("Solved on a replay in 0 belts. Par is 2.", stars)
   expect stars_in_menu(other)[1] == stars
 }
 
@@ -121,7 +115,7 @@ test "a tab that missed a win doesn't undo it by playing another night" {
   (one, other) = (open_tab("/?night=1"), open_tab("/?night=2", browser: "frozen"))
   answer(one, ["Fox"])
   start_over(one)
-  other.store(:local, storage_key, one.stored(:local, storage_key), is_heard: false)
+  copy_save(one, other, is_heard: false)
   answer(other, ["Cat", "Owl"])
   other.reload()
   expect stars_in_menu(other)[..2] == [3, 3]
@@ -133,16 +127,14 @@ test "a replay is a replay when nothing can be saved" {
   give_up(tab)
   start_over(tab)
   answer(tab, ["Fox"])
-  expect ending_of(tab) == ("Solved on a replay in 0 belts.", 1)
+  expect ending_of(tab) == ("Solved on a replay in 0 belts. Par is 1.", 1)
 }
 
 test "each game in a save from before replays is a first game" {
-  tab = open_blank_tab()
-  tab.store(:local, storage_key, save_before_replays.utf8_lossy())
-  tab.visit("/?night=3")
+  tab = open_save(save_before_replays.utf8_lossy(), "/?night=3")
   expect stars_in_menu(tab)[..3] == [3, 0, 0]
   answer(tab, ["Frog", "Panda"])
-  expect ending_of(tab) == ("Solved in 1 belt!", 3)
+  expect ending_of(tab) == ("Solved in 1 belt! Par is 2.", 3)
   tab.visit("/?night=2")
   start_over(tab)
   answer(tab, ["Cat", "Owl"])

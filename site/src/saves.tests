@@ -1,11 +1,12 @@
 import json
-import test_tabs { BrowserTab, css, open_blank_tab, open_tab }
+import test_tabs { css, open_tab }
 import ./booking { Booking }
 import ./game { Note }
 import ./helpers { plates_of }
 import ./hint { Hint }
 import ./progress { Sheet }
-import ./screen { answer, score, send, stars_in_menu, start_over, storage_key, take_hint }
+import ./screen { answer, score, send, stars_in_menu, start_over, take_hint }
+import ./storing { edit_save, open_save, save_of, storage_key }
 
 const started: List<Booking> = [:night(1), :night(2), :walk_in(:three, 1)]
 
@@ -19,16 +20,9 @@ fn solved(booking: Booking) -> Text {
   json.encode(sheet)
 }
 
-fn save_of(sheets: [Text]) -> Text {
-  members = List.filled_by(sheets.size, at => "{json.quote(started[at].key())}:{sheets[at]}")
-  `{"sheets":{` + members.join(",") + `}}`
-}
-
-fn open_save(sheets: [Text], address: Str) -> BrowserTab {
-  tab = open_blank_tab()
-  tab.store(:local, storage_key, save_of(sheets))
-  tab.visit(address)
-  tab
+// A save with these sheets for the first few puzzles in `started`.
+fn save_of_started(sheets: [Text]) -> Text {
+  save_of(List.filled_by(sheets.size, at => (started[at], sheets[at])))
 }
 
 // A word that this release doesn't know, in place of any name or value, or no sheet at all.
@@ -51,7 +45,7 @@ test "whatever is wrong with one puzzle's save, the others are read as they were
   victim = each(0..3)
   var sheets = started.map(booking => solved(booking))
   sheets[victim] = damaged(sheets[victim], damage)
-  progress = read_progress(save_of(sheets)) else panic("nothing was read")
+  progress = read_progress(save_of_started(sheets)) else panic("nothing was read")
   for at, booking in started {
     expect at == victim
       or (progress.sheet(booking) is some(sheet) and json.encode(sheet) == sheets[at])
@@ -59,17 +53,14 @@ test "whatever is wrong with one puzzle's save, the others are read as they were
 }
 
 test "the next moves keep what could be read, and set the rest aside" with test_tabs {
-  tab = open_save([solved(:night(1)).replace("bear", "walrus"), solved(:night(2))], "/?night=3")
+  tab = open_save(
+    save_of_started([solved(:night(1)).replace("bear", "walrus"), solved(:night(2))]),
+    "/?night=3",
+  )
   for card in ["Cat", "Fox"] { tab.click("Cross out {card}") }
   expect tab.stored(:local, "{storage_key}.replaced") is some(text) and text.contains("walrus")
   tab.visit("/?night=2")
   expect tab.is_visible("Solved in 1 belt!")
-}
-
-fn edit_save(tab: BrowserTab, from: Str, to: Str) {
-  text = tab.stored(:local, storage_key) else panic("nothing was saved")
-  expect text.contains(from)
-  tab.store(:local, storage_key, text.replace(from, to))
 }
 
 test "a puzzle whose save has lost a seat can still be won" with test_tabs {
@@ -81,19 +72,22 @@ test "a puzzle whose save has lost a seat can still be won" with test_tabs {
 }
 
 test "the page opens when a saved par is absurd" with test_tabs {
-  tab = open_save([solved(:night(1)).replace(`"par":1`, `"par":` + "{Int.min_value()}")], "/")
+  tab = open_save(
+    save_of_started([solved(:night(1)).replace(`"par":1`, `"par":` + "{Int.min_value()}")]),
+    "/",
+  )
   expect tab.is_visible("Night 2: Who Sat First?")
 }
 
 test "a replay whose save has lost a seat is still a replay, with its stars" with test_tabs {
-  tab = open_save([solved(:night(1)), solved(:night(2))], "/?night=2")
+  tab = open_save(save_of_started([solved(:night(1)), solved(:night(2))]), "/?night=2")
   start_over(tab)
   edit_save(tab, `"seats":[null,null]`, `"seats":[null]`)
   expect tab.is_visible("Replay: a win earns one star.") and stars_in_menu(tab)[1] == 3
 }
 
 test "a replay that can't be read starts afresh as a first game, with no notice" with test_tabs {
-  tab = open_save([solved(:night(1)), solved(:night(2))], "/?night=1")
+  tab = open_save(save_of_started([solved(:night(1)), solved(:night(2))]), "/?night=1")
   start_over(tab)
   edit_save(tab, `"earlier_stars":3`, each(`"earlier_stars":4`, `"earlier_stars":-1`))
   tab.reload()

@@ -1,20 +1,9 @@
 // Steps and questions that the page tests share.
-import json
 import test_tabs { BoundingBox, BrowserTab, css, open_blank_tab }
 import ./helpers { plates_of, spell }
 import ./habits { Dish }
-import ./progress { Sheet }
-import ./puzzle { Puzzle }
 
-pub const storage_key = "diners-behind-the-curtain"
-
-// Opens the page on a puzzle of the test's own, which is saved in the first night's place.
-pub fn open_puzzle(puzzle: Puzzle, browser: Str = "tab") -> BrowserTab {
-  tab = open_blank_tab(browser: browser)
-  tab.store(:local, storage_key, `{"sheets":{"night 1":` + json.encode(Sheet(puzzle)) + `}}`)
-  tab.visit("/?night=1")
-  tab
-}
+pub const refusal = "Another tab has changed this puzzle, so that move wasn't made."
 
 pub fn open_on_phone(address: Str, width: Int, height: Int) -> BrowserTab {
   tab = open_blank_tab()
@@ -42,10 +31,16 @@ pub fn set_off(tab: BrowserTab, letters: Str) {
   tab.click("Send the belt")
 }
 
-// This hurries the belt by key, since the button does nothing at first.
-pub fn send(tab: BrowserTab, letters: Str) {
-  set_off(tab, letters)
+// Sends the plates that are loaded, and hurries them by key, since the button does nothing at
+// first.
+pub fn send_loaded(tab: BrowserTab) {
+  tab.click("Send the belt")
   tab.press("s")
+}
+
+pub fn send(tab: BrowserTab, letters: Str) {
+  load(tab, letters)
+  send_loaded(tab)
 }
 
 // Spells the plates and gaps that are drawn as this element's children.
@@ -92,6 +87,11 @@ pub fn give_up(tab: BrowserTab) {
 pub fn start_over(tab: BrowserTab) {
   tab.click("Start over")
   tab.click("Replay")
+}
+
+// What the ending says, and how many stars it shows.
+pub fn ending_of(tab: BrowserTab) -> (Text, Int) {
+  (tab.texts(css(".ending h2, .ending p")).join(" "), tab.count(css(".ending .earned")))
 }
 
 // The stars that the menu shows for each night.

@@ -1,6 +1,7 @@
 import test_tabs { css, open_tab }
 import ./puzzle { Puzzle }
-import ./screen { give_up, open_puzzle, seated }
+import ./screen { give_up, seated }
+import ./storing { open_puzzle }
 
 with test_tabs
 

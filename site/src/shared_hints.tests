@@ -1,10 +1,9 @@
 // Hints across tabs. Fox is hidden on night 1, and Cat and Owl on night 2.
 import test_tabs { BrowserTab, css, open_tab }
-import ./screen { give_up, hint_shown, score, seat, send, start_over, storage_key, take_hint }
+import ./screen { give_up, hint_shown, refusal, score, seat, send, start_over, take_hint }
+import ./storing { copy_save, edit_save }
 
 with test_tabs
-
-const refusal = "Another tab has changed this puzzle, so that move wasn't made."
 
 fn written_hints(tab: BrowserTab) -> List<Text> { tab.texts(css(".notebook .hint p")) }
 
@@ -23,13 +22,12 @@ test "a hint that one tab has paid for is free in another, even after a reload" 
 }
 
 test "a tab that missed a hint's save isn't charged for it again, or shown another" {
-  // The second tab is in a browser of its own, so that it can be given a save without hearing.
   (one, other) = (open_tab("/?night=2"), open_tab("/?night=2", browser: "frozen"))
   send(one, "SCCC")
-  other.store(:local, storage_key, one.stored(:local, storage_key))
+  copy_save(one, other)
   if each(false, true) { seat(other, "Fox", 1) }
   _ = take_hint(one)
-  other.store(:local, storage_key, one.stored(:local, storage_key), is_heard: false)
+  copy_save(one, other, is_heard: false)
   expect score(other) == "1 belt"
 
   expect take_hint(other) == "" and other.is_visible(refusal)
@@ -40,14 +38,7 @@ test "a hint is about the cards that the player sees" {
   tab = open_tab("/?night=1")
   send(tab, "ECS")
   seat(tab, "Cat", 1)
-  saved = tab.stored(:local, storage_key) else panic("nothing was saved")
-  expect saved.contains(`"seats":["cat"]`)
-  tab.store(
-    :local,
-    storage_key,
-    saved.replace(`"seats":["cat"]`, `"seats":["fox"]`),
-    is_heard: false,
-  )
+  edit_save(tab, `"seats":["cat"]`, `"seats":["fox"]`, is_heard: false)
   expect take_hint(tab) == "Cat can't be in seat 1."
 }
 
@@ -55,13 +46,7 @@ test "a seating isn't approved by the button once a tab finds that another has c
   tab = open_tab("/?night=1")
   send(tab, "ECS")
   seat(tab, "Fox", 1)
-  saved = tab.stored(:local, storage_key) else panic("nothing was saved")
-  tab.store(
-    :local,
-    storage_key,
-    saved.replace(`"seats":["fox"]`, `"seats":["cat"]`),
-    is_heard: false,
-  )
+  edit_save(tab, `"seats":["fox"]`, `"seats":["cat"]`, is_heard: false)
   _ = take_hint(tab)
   expect tab.is_visible("Seat 1, Cat") and hint_shown(tab) == ""
 }

@@ -3,7 +3,8 @@
 import test_tabs { BrowserTab, css, open_tab, wait }
 import ./helpers { spell }
 import ./puzzle { Puzzle }
-import ./screen { answer, give_up, load, open_puzzle, send }
+import ./screen { answer, give_up, load, send, send_loaded, set_off, start_over }
+import ./storing { open_puzzle }
 
 with test_tabs
 
@@ -62,15 +63,14 @@ test "plates stand from left to right as they were loaded, and come back to the 
   load(tab, "CSPEPCS")
   expect left_to_right(tab) == "CSPEPCS"
   loaded_at = spots(tab).map(spot => (spot.x, spot.y))
-  send(tab, "")
+  send_loaded(tab)
   expect left_to_right(tab) == "...E.CS"
   expect spots(tab).map(spot => (spot.x, spot.y)) == loaded_at
 }
 
 test "the leftmost plate leads the way behind the curtain, from seat 1's end to the other" {
   tab = open_tab("/?night=1")
-  load(tab, "CSP")
-  tab.click("Send the belt")
+  set_off(tab, "CSP")
   behind = film(tab, 18, 200ms).filter(frame => {
     frame.all(spot => spot.y < middle_y and 100.0 < spot.x < 700.0)
   })
@@ -102,14 +102,13 @@ test "the curtain is down until the puzzle ends, and falls again when it's start
   expect is_lifted(tab)
   tab.reload()
   expect is_lifted(tab)
-  for button in ["Start over", "Replay"] { tab.click(button) }
+  start_over(tab)
   expect not is_lifted(tab)
 }
 
 test "the curtain hides a passing plate when it's down, and no diner when it's up" {
   tab = open_tab("/?night=10")
-  load(tab, "C")
-  tab.click("Send the belt")
+  set_off(tab, "C")
   wait(1200ms)
   (curtain, plate) = (tab.bounding_box(css(".curtain")), tab.bounding_box(css(".place")))
   expect curtain.x < plate.x and plate.x + plate.width < curtain.x + curtain.width
@@ -127,8 +126,7 @@ test "the curtain hides a passing plate when it's down, and no diner when it's u
 
 test "while the curtain is down, every plate goes at one spot behind it, whoever eats it" {
   tab = open_tab("/?night=4")
-  load(tab, "SCCEP")
-  tab.click("Send the belt")
+  set_off(tab, "SCCEP")
   frames = film(tab, 48, 50ms)
 
   // The belt moves less than 30 between two frames.
