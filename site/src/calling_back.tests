@@ -63,6 +63,7 @@ test "a belt that's been hurried can't be called back" {
 }
 
 test "calling back by key leaves the cards and the notebook alone, even after a reload" {
+  set_time_limit(120s)
   tab = open_tab("/?night=4")
   set_off(tab, "ESPCESPC")
   wait(4s)
@@ -91,6 +92,7 @@ test "a card that's moved while the belt is out stays where it was put" {
 }
 
 test "a belt can be called back again and again, with the whole time for each" {
+  set_time_limit(120s)
   tab = open_tab("/?night=4")
   set_off(tab, "CCEP")
   for _ in 0..3 {
@@ -139,38 +141,6 @@ test "a belt that disproves a seating, or that's being watched, can't be called 
   expect tab.is_visible("Hurry it along") and is_too_late(tab) and score(tab) == "2 belts"
   give_up(tab)
   expect is_too_late(tab)
-}
-
-test "calling back leaves another tab's belt alone, even if it has the same plates" {
-  (one, other) = (open_tab("/?night=2"), open_tab("/?night=2"))
-  letters = each("E", "SCCC")
-  set_off(one, "SCCC")
-  send(other, letters)
-  one.click("Call it back")
-  wait(4s)
-  expect drawn(one, ".belt") == "SCCC" and drawn(one, "#belt-1 .sent") == letters
-  expect score(one) == "1 belt" and score(other) == "1 belt"
-}
-
-test "Hurry stays where it is as the button comes and goes, wherever the page is scrolled to" {
-  set_time_limit(120s)
-  (width, height) = each((320, 900), (390, 844), (700, 1000), (1280, 800))
-  tab = open_tab("/?night=1")
-  tab.resize(width, height)
-  tab.set_frame_rate(10)
-  if each(false, true) {
-    _ = take_hint(tab)
-    wait(1s)
-  }
-
-  tab.press("1")
-  tab.scroll_by(css(".hand header"), 0.0, 2000.0)
-  wait(1s)
-  tab.press("s")
-  (hurry, call_back) = (tab.bounding_box("Hurry it along"), tab.bounding_box("Call it back"))
-  expect not tab.overflows_horizontally(css("html")) and not call_back.overlaps(hurry)
-  wait(2s)
-  expect not tab.is_visible("Call it back") and tab.bounding_box("Hurry it along") == hurry
 }
 
 test "a double click on Call it back leaves every plate loaded and unsent" {

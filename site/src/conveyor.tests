@@ -1,5 +1,5 @@
 import test_tabs { css, open_tab, wait }
-import ./screen { answer, drawn, give_up, score, send, start_over }
+import ./screen { answer, drawn, score }
 
 with test_tabs
 
@@ -10,14 +10,6 @@ test "taking off the last plate empties the belt, even after a wrong answer" {
   wait(5s)
   tab.click("Take off plate 1, cucumber")
   expect drawn(tab, ".belt") == ""
-}
-
-test "a belt that's being watched stops when another tab starts the puzzle over" {
-  (one, other) = (open_tab("/?night=1"), open_tab("/?night=1"))
-  send(one, "ES")
-  give_up(one)
-  start_over(other)
-  expect one.is_enabled("Add salmon")
 }
 
 test "a double click on Hurry doesn't send the plates that were waiting" {

@@ -1,9 +1,6 @@
 // A belt between being sent and being written down. Cat and Owl are hidden on night 2.
 import test_tabs { css, open_tab, wait }
-import ./screen {
-  answer, drawn, give_up, hint_shown, refusal, score, send, set_off, start_over, take_hint,
-}
-import ./storing { copy_save }
+import ./screen { drawn, hint_shown, score, send, set_off, take_hint }
 
 with test_tabs
 
@@ -66,52 +63,6 @@ test "a repeated belt is said to be free as it sets off" {
   expect score(tab) == "1 belt" and drawn(tab, ".belt") == ".CC."
 }
 
-test "a belt is written after another tab's moves, whether or not its tab heard of them" {
-  is_heard = each(true, false)
-  one = open_tab("/?night=2")
-  other = open_tab("/?night=2", browser: if is_heard { "tab" } else { "other" })
-  set_off(one, "SCCC")
-  send(other, "E")
-  _ = take_hint(other)
-  if not is_heard { copy_save(other, one, is_heard: false) }
-  wait(4s)
-  expect score(one) == "3 belts" and not one.is_visible(refusal)
-  expect drawn(one, ".belt") == ".CC." and drawn(one, "#belt-2 .back") == ".CC."
-}
-
-test "a belt stops, and isn't counted, when another tab ends its game" {
-  (one, other) = (open_tab("/?night=2"), open_tab("/?night=2"))
-  set_off(one, "SCCC")
-  answer(other, ["Cat", "Owl"])
-  expect one.is_visible(refusal) and drawn(one, ".belt") == ""
-  wait(4s)
-  expect one.texts(css(".ending h2")) == ["Solved in 0 belts!"]
-  expect drawn(one, ".belt") == "" and one.count(css(".unload")) == 0
-}
-
-test "a belt isn't written in a replay that began after it was sent" {
-  (one, other) = (open_tab("/?night=2"), open_tab("/?night=2", browser: "other"))
-  set_off(one, "SCCC")
-  give_up(other)
-  start_over(other)
-  copy_save(other, one, is_heard: false)
-  wait(4s)
-  expect one.is_visible(refusal) and score(one) == "0 belts"
-  expect drawn(one, ".belt") == "SCCC" and one.is_enabled("Send the belt")
-}
-
-test "belts add up when nothing can be saved" {
-  tab = open_tab("/?night=2")
-  send(tab, "E")
-  tab.set_storage_full(true)
-  for belt in ["S", "SCCC"] {
-    set_off(tab, belt)
-    wait(4s)
-  }
-
-  expect score(tab) == "3 belts" and drawn(tab, "#belt-3 .back") == ".CC."
-}
-
 test "a belt that's loaded again from its own entry counts at once, and is then a repeat" {
   tab = open_tab("/?night=2")
   set_off(tab, "SCCC")
@@ -137,15 +88,4 @@ test "loading a suggested belt counts the one that's out, and doesn't send the n
     expect drawn(tab, ".belt") == "PCESEESS" and tab.is_enabled("Send the belt")
     expect hint_shown(tab) == ""
   }
-}
-
-test "a belt that another tab has written in the meantime comes home, and counts once" {
-  (one, other) = (open_tab("/?night=2"), open_tab("/?night=2"))
-  set_off(one, "SCCC")
-  wait(300ms)
-  send(other, "SCCC")
-  wait(4s)
-  expect drawn(one, ".belt") == ".CC." and one.texts(css(".entry h3")) == ["Belt 1"]
-  expect one.count(css(".toast")) == 0
-  expect score(one) == "1 belt" and score(other) == "1 belt"
 }

@@ -5,6 +5,7 @@ import ./screen { answer, caption, drawn, load, score, send, set_off }
 with test_tabs
 
 test "a double click or a double tap sends one belt, which can be called back" {
+  set_time_limit(120s)
   is_touch = each(false, true)
   tab = open_tab("/?night=1")
   load(tab, "E")

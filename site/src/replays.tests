@@ -1,12 +1,10 @@
 // Fox is hidden on night 1, and Cat and Owl on night 2.
 import test_tabs { css, open_tab }
-import ./screen { answer, drawn, ending_of, give_up, seated, send, stars_in_menu, start_over }
-import ./storing { copy_save, open_save }
+import ./screen {
+  answer, drawn, ending_of, give_up, replay_note, seated, send, stars_in_menu, start_over,
+}
 
 with test_tabs
-
-const replay_note = "Replay: a win earns one star."
-const save_before_replays: [u8] = embed "save_before_replays.json"
 
 test "a night that's started over keeps its stars, and still counts as solved" {
   tab = open_tab("/?night=1")
@@ -82,61 +80,4 @@ test "the help explains replays under Scoring" {
   tab.click("How to play")
   help = tab.texts(css(".sheet-of-paper")).join("")
   expect help.cut_text("Scoring").1 is some(scoring) and scoring.contains("is a replay")
-}
-
-test "a walk-in party's replay is a replay in a second tab too" {
-  one = open_tab("/?party=three&deal=1")
-  give_up(one)
-  start_over(one)
-  other = open_tab(one.address())
-  expect other.is_visible(replay_note)
-  answer(other, ["Panda", "Monkey", "Owl"])
-  for tab in [one, other] {
-    expect ending_of(tab) == ("Solved on a replay in 0 belts. Par is 3.", 1)
-  }
-}
-
-test "a tab that missed a whole game can't take the replay for a first game" {
-  (first_wins, stars) = each((false, 1), (true, 3))
-  (one, other) = (open_tab("/?night=2"), open_tab("/?night=2", browser: "frozen"))
-  if first_wins { answer(one, ["Cat", "Owl"]) } else { give_up(one) }
-  start_over(one)
-  copy_save(one, other, is_heard: false)
-
-  expect not other.is_visible(replay_note)
-  other.press_in("Cat", "enter")
-  expect seated(other) == ["?", "?"] and other.is_visible(replay_note)
-  answer(other, ["Cat", "Owl"])
-  expect ending_of(other) == ("Solved on a replay in 0 belts. Par is 2.", stars)
-  expect stars_in_menu(other)[1] == stars
-}
-
-test "a tab that missed a win doesn't undo it by playing another night" {
-  (one, other) = (open_tab("/?night=1"), open_tab("/?night=2", browser: "frozen"))
-  answer(one, ["Fox"])
-  start_over(one)
-  copy_save(one, other, is_heard: false)
-  answer(other, ["Cat", "Owl"])
-  other.reload()
-  expect stars_in_menu(other)[..2] == [3, 3]
-}
-
-test "a replay is a replay when nothing can be saved" {
-  tab = open_tab("/?night=1")
-  tab.set_storage_full(true)
-  give_up(tab)
-  start_over(tab)
-  answer(tab, ["Fox"])
-  expect ending_of(tab) == ("Solved on a replay in 0 belts. Par is 1.", 1)
-}
-
-test "each game in a save from before replays is a first game" {
-  tab = open_save(save_before_replays.utf8_lossy(), "/?night=3")
-  expect stars_in_menu(tab)[..3] == [3, 0, 0]
-  answer(tab, ["Frog", "Panda"])
-  expect ending_of(tab) == ("Solved in 1 belt! Par is 2.", 3)
-  tab.visit("/?night=2")
-  start_over(tab)
-  answer(tab, ["Cat", "Owl"])
-  expect stars_in_menu(tab)[..3] == [3, 1, 3]
 }

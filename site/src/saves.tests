@@ -5,8 +5,13 @@ import ./game { Note }
 import ./helpers { plates_of }
 import ./hint { Hint }
 import ./progress { Sheet }
-import ./screen { answer, score, send, stars_in_menu, start_over, take_hint }
-import ./storing { edit_save, open_save, save_of, storage_key }
+import ./screen {
+  answer, drawn, ending_of, score, seated, send, stars_in_menu, start_over, take_hint,
+}
+import ./storing { edit_save, open_save, replace_save, save_of, storage_key }
+
+const first_release_save: [u8] = embed "first_release_save.json"
+const save_before_replays: [u8] = embed "save_before_replays.json"
 
 const started: List<Booking> = [:night(1), :night(2), :walk_in(:three, 1)]
 
@@ -113,4 +118,46 @@ test "a saved hint that's false, free, repeated or out of place isn't believed" 
   )
 
   expect tab.count(css(".hint")) == 0 and score(tab) == "0 belts"
+}
+
+test "a saved belt that the diners couldn't have left isn't believed" with test_tabs {
+  tab = open_tab("/")
+  send(tab, "ES")
+  edit_save(tab, `["egg",null]`, `[null,null]`)
+  tab.reload()
+  expect score(tab) == "0 belts"
+}
+
+test "a night keeps its stars when another night's save can't be read" with test_tabs {
+  tab = open_tab("/?night=1")
+  answer(tab, ["Fox"])
+  tab.click("Next night")
+  send(tab, "ES")
+  edit_save(tab, `["egg",null]`, `[null,null]`, is_heard: false)
+  tab.reload()
+  expect stars_in_menu(tab) == [3, 0, 0, 0, 0, 0, 0, 0, 0, 0]
+}
+
+// The layout is checked against saved/, but that doesn't know the keys that the sheets go under.
+test "progress that the first release saved still opens" with test_tabs {
+  tab = open_tab("/")
+  replace_save(tab, first_release_save.utf8_lossy())
+  expect stars_in_menu(tab) == [2, 0, 0, 0, 0, 0, 0, 0, 0, 0]
+  expect tab.is_visible("Disproves Cat. Counts as 2 belts.")
+  tab.visit("/?party=three&deal=1")
+  expect drawn(tab, "#belt-1 .back") == "E..C"
+  expect seated(tab) == ["Panda", "?", "?"]
+  expect tab.texts(css(".crossed-out strong")) == ["Frog"]
+  expect tab.count(css(".hint")) == 0 and score(tab) == "1 belt"
+}
+
+test "each game in a save from before replays is a first game" with test_tabs {
+  tab = open_save(save_before_replays.utf8_lossy(), "/?night=3")
+  expect stars_in_menu(tab)[..3] == [3, 0, 0]
+  answer(tab, ["Frog", "Panda"])
+  expect ending_of(tab) == ("Solved in 1 belt! Par is 2.", 3)
+  tab.visit("/?night=2")
+  start_over(tab)
+  answer(tab, ["Cat", "Owl"])
+  expect stars_in_menu(tab)[..3] == [3, 1, 3]
 }

@@ -4,6 +4,7 @@ import ./helpers { plates_of, spell }
 import ./habits { Dish }
 
 pub const refusal = "Another tab has changed this puzzle, so that move wasn't made."
+pub const replay_note = "Replay: a win earns one star."
 
 pub fn open_on_phone(address: Str, width: Int, height: Int) -> BrowserTab {
   tab = open_blank_tab()
@@ -73,6 +74,8 @@ pub fn score(tab: BrowserTab) -> Text { tab.texts(css(".score strong")).join("")
 
 // What the hint by the button says.
 pub fn hint_shown(tab: BrowserTab) -> Text { tab.texts(css(".current-hint p")).join("") }
+
+pub fn written_hints(tab: BrowserTab) -> List<Text> { tab.texts(css(".notebook .hint p")) }
 
 pub fn take_hint(tab: BrowserTab) -> Text {
   tab.click("Hint (+1 belt)")

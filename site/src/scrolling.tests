@@ -90,3 +90,24 @@ test "no spare room is left at the foot of the page once it's been scrolled up" 
   tab.reload()
   expect tab.bounding_box(css(".page")).height == length
 }
+
+test "Hurry stays where it is as the button comes and goes, wherever the page is scrolled to" {
+  set_time_limit(120s)
+  (width, height) = each((320, 900), (390, 844), (700, 1000), (1280, 800))
+  tab = open_tab("/?night=1")
+  tab.resize(width, height)
+  tab.set_frame_rate(10)
+  if each(false, true) {
+    _ = take_hint(tab)
+    wait(1s)
+  }
+
+  tab.press("1")
+  tab.scroll_by(css(".hand header"), 0.0, 2000.0)
+  wait(1s)
+  tab.press("s")
+  (hurry, call_back) = (tab.bounding_box("Hurry it along"), tab.bounding_box("Call it back"))
+  expect not tab.overflows_horizontally(css("html")) and not call_back.overlaps(hurry)
+  wait(2s)
+  expect not tab.is_visible("Call it back") and tab.bounding_box("Hurry it along") == hurry
+}
