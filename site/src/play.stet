@@ -34,42 +34,34 @@ pub data Departure { plates: List<Dish>, booking: Booking, game: Game }
 
 // These four give none if the move wasn't made.
 pub fn depart(plates: [Dish]) -> Departure? {
-  // This changes nothing, but a tab that's behind is refused before its belt moves.
-  open = @booking
-  change(@game, it => Departure { plates, booking: open, game: it.game })
+  if not open_sheet() { return none }
+  Departure { plates, booking: @booking, game: @game }
 }
 
-// The page may be on another puzzle by now, and other tabs may have played on.
+// The page may be on another puzzle by now, and other tabs may have played on. The belt goes after
+// their moves, and is refused only if its game has ended or been started over.
 pub fn write_down(departure: Departure) -> Size? {
   @saved.read_again()
   blank = Sheet(departure.game.puzzle)
   newest = (@saved.value.sheet(departure.booking) else blank).game
-  seen = if newest.continues(departure.game) { newest } else { departure.game }
-  try change_at(departure.booking, blank, seen, it => if it.game.outcome == :playing {
-    some(it.game.send(departure.plates))
-  } else {
-    none
-  })
+  if not newest.continues(departure.game) {
+    show_refusal()
+    return none
+  }
+
+  move_at(departure.booking, blank, newest, it => it.send(departure.plates))
 }
 
 pub fn judge() -> Verdict? {
   // The seating that's judged is the one on this tab's screen.
   seating = @guess.seating()
-  try change(@game, it => if it.game.outcome == :playing {
-    some(it.game.judge(seating))
-  } else {
-    none
-  })
+  move(it => it.judge(seating))
 }
 
 pub fn ask() -> Hint? {
   // The hint is for the cards on this tab's screen.
   on_screen = @guess
-  try change(@game, it => if it.game.outcome == :playing {
-    some(it.game.ask(on_screen))
-  } else {
-    none
-  })
+  move(it => it.ask(on_screen))
 }
 
 // These two take the game that the player was asked about, and give false if it has changed since.
@@ -81,6 +73,29 @@ pub fn pick(habit: Habit) { change_guess(it => it.pick(habit)) }
 pub fn place(habit: Habit, seat: Size) { change_guess(it => it.place(habit, seat)) }
 pub fn unseat(habit: Habit) { change_guess(it => it.unseat(habit)) }
 pub fn toggle_crossed_out(habit: Habit) { change_guess(it => it.toggle_crossed_out(habit)) }
+
+// Puts this puzzle's sheet in the save if it isn't there yet. That way, a player whose tab is
+// behind or who can't save is told before the belt moves. It gives false if the tab was behind.
+fn open_sheet() -> Bool {
+  change(@game, _ => {}) is not none
+}
+
+fn move<R: Owned>(make_move: pure fn(edit Game) -> R) -> R? {
+  move_at(@booking, @blank_sheet, @game, make_move)
+}
+
+// A move is a change that can be made only while the game is going.
+fn move_at<R: Owned>(
+  at: Booking,
+  blank: Sheet,
+  seen: Game,
+  make_move: pure fn(edit Game) -> R,
+) -> R? {
+  try change_at(at, blank, seen, it => {
+    if it.game.outcome != :playing { return none }
+    some(make_move(edit it.game))
+  })
+}
 
 fn change_guess(make_change: pure fn(edit Guess)) {
   _ = change(@game, it => make_change(edit it.guess))
@@ -98,11 +113,13 @@ fn change_at<R: Owned>(
   make_change: pure fn(edit Sheet) -> R,
 ) -> R? {
   made = @saved.change(it => it.change(at, blank, seen, make_change))
-  if made is none {
-    toasts.show("Another tab has changed this puzzle, so that move wasn't made.")
-  }
+  if made is none { show_refusal() }
 
   made
+}
+
+fn show_refusal() {
+  toasts.show("Another tab has changed this puzzle, so that move wasn't made.")
 }
 
 fn query(name: Str) -> Text { router.query(name) else "" }

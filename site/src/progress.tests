@@ -104,3 +104,10 @@ test "a replay is a replay when nothing can be saved" {
   answer(tab, ["Fox"])
   expect ending_of(tab) == ("Solved on a replay in 0 belts. Par is 1.", 1)
 }
+
+test "a player who can't save is told as the first belt sets off" {
+  tab = open_tab("/?night=2")
+  tab.set_storage_full(true)
+  set_off(tab, "E")
+  expect tab.is_visible("Your changes couldn't be saved on this device.")
+}
