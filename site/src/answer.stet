@@ -29,7 +29,7 @@ action give_up() {
   skip if running
 
   // Otherwise the belt that was just sent would change the game while the question is open.
-  conveyor.write_down()
+  conveyor.commit_departure()
   seen = play.game
   if await dialog.confirm(
     "Give up and see the diners?",

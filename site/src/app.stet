@@ -41,7 +41,7 @@ fn run(shortcut: Shortcut, is_held: Bool) {
   match shortcut {
     :load(dish) => conveyor.load(dish)
     :unload => conveyor.unload_last()
-    :send => if not is_held { conveyor.send_or_hurry() }
+    :send => conveyor.press_send_key(is_held)
     :call_back => conveyor.call_back()
     :help => @shows_help = true
   }

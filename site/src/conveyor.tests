@@ -57,3 +57,14 @@ test "with reduced motion, a disproving belt is home at once, and the waiting pl
   wait(1s)
   expect drawn(tab, ".belt") == "SPC" and tab.is_enabled("Send the belt")
 }
+
+test "plates that are waiting for a round can be added to or cleared" {
+  tab = open_tab("/?night=1")
+  screen.load(tab, "CCP")
+  answer(tab, ["Cat"])
+  tab.press("s")
+  (button, left) = each(("Add egg roll", "CCPE"), ("Clear", ""))
+  tab.click(button)
+  wait(2s)
+  expect drawn(tab, ".belt") == left
+}

@@ -19,7 +19,7 @@ pub view Kitchen() {
         </button>
       }
     </div>
-    <button class="ghost" disabled={conveyor.loaded.is_empty()} on.click={conveyor.clear()}>
+    <button class="ghost" disabled={not conveyor.can_clear} on.click={conveyor.clear()}>
       "Clear"
     </button>
     <button
@@ -33,7 +33,7 @@ pub view Kitchen() {
         <Icon name={icons.concierge_bell}/>"Send the belt"
       }
     </button>
-    if conveyor.departure is not none {
+    if conveyor.can_call_back {
       <button class="call-back" on.click={conveyor.call_back()}>
         <Icon name={icons.undo_2}/>"Call it back"
       </button>

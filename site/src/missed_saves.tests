@@ -186,3 +186,14 @@ test "a tab that missed a win doesn't undo it by playing another night" {
   other.reload()
   expect stars_in_menu(other)[..2] == [3, 3]
 }
+
+test "a repeated belt is refused, and loaded again, if the round that it repeats is erased" {
+  (one, other) = (open_tab("/?night=2"), open_tab("/?night=2", browser: "other"))
+  send(one, "SCCC")
+  set_off(one, "SCCC")
+  give_up(other)
+  start_over(other)
+  copy_save(other, one)
+  expect one.is_visible(refusal) and score(one) == "0 belts"
+  expect drawn(one, ".belt") == "SCCC" and one.is_enabled("Send the belt")
+}

@@ -82,7 +82,7 @@ pub view HintText(hint: Hint, is_in_notebook: Bool) {
 }
 
 view Entry(index: Size, round: Round, suspects: Int) {
-  <li class="entry" id="belt-{index + 1}" class.current={conveyor.shown == index}>
+  <li class="entry" id="belt-{index + 1}" class.current={conveyor.is_showing(index)}>
     <header>
       <h3>"Belt {index + 1}"</h3>
       <EntryButton index={index} plates={round.plates}/>
@@ -93,7 +93,7 @@ view Entry(index: Size, round: Round, suspects: Int) {
       </p>
     }
     <Strip title="Sent" kind="sent" row={round.plates.map(dish => some(dish))}/>
-    if play.is_playing and conveyor.is_moving and conveyor.shown == index {
+    if conveyor.is_on_its_way(index) {
       <OnItsWay/>
     } else {
       <Strip title="Back" kind="back" row={round.returned}/>

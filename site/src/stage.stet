@@ -30,8 +30,8 @@ pub view Stage() {
       <g class="belt">
         if conveyor.round is some(round) {
           <SentPlates round={round}/>
-        } else if conveyor.departure is some(belt) {
-          for slot, dish in belt.plates key slot {
+        } else if conveyor.pending_plates is some(plates) {
+          for slot, dish in plates key slot {
             <Place slot={slot} moved={conveyor.moved} place={dish}/>
           }
         } else if play.is_playing {
@@ -41,7 +41,7 @@ pub view Stage() {
       <Curtain seats={seating.size} is_lifted={not play.is_playing}/>
     </svg>
     if play.is_playing { <Seats/> }
-    if conveyor.round is none { <UnloadButtons/> }
+    <UnloadButtons/>
   </div>
 }
 
