@@ -3,6 +3,9 @@ import ./habits { Appetite, Dish, Habit, card_takes }
 
 pub const belt_length = 8
 
+// The plates that can be sent round together.
+pub type Belt = List<Dish> where 1 <= it.size <= belt_length
+
 // A belt on its way round. None is a gap, where a plate has been taken.
 pub type Row = List<Dish?>
 

@@ -1,6 +1,6 @@
 // One puzzle as it's played: the belts that have gone round, the hints, and how it ended.
 import json { Json }
-import ./belt { Row, belt_length, past, serve }
+import ./belt { Belt, Row, belt_length, past, serve }
 import ./guess { Guess }
 import ./habits { Dish, Habit }
 import ./hint { Hint, choose_hint, is_first_to_apply }
@@ -16,7 +16,8 @@ pub const wrong_seating_cost = 2
 
 // A belt that has gone round. `refutes` is the wrong seating that it was sent to disprove, if any.
 pub data Round { plates: List<Dish>, returned: Row, refutes: List<Habit>? = none }
-  where 1 <= plates.size <= belt_length
+  // The field is saved, and the check against saved/ won't let its type be narrowed to Belt.
+  where Belt.of(plates) is not none
 
 pub fn Round.fits(self, seating: [Habit]) -> Bool { serve(seating, @plates) == @returned }
 
@@ -97,9 +98,8 @@ pub fn Game.continues(self, earlier: Game) -> Bool {
 
 // Sends a belt round, and returns its place in `rounds`. One that was sent before isn't counted
 // again, since it can only come back the same.
-pub fn Game.send(edit self, plates: [Dish]) -> Size {
+pub fn Game.send(edit self, plates: Belt) -> Size {
   proved require @outcome == :playing
-  require 1 <= plates.size <= belt_length
   claim result < @rounds.size and @rounds[result].plates == plates
   claim identical(@puzzle, old @puzzle) and @outcome == :playing and @notes == old @notes
 

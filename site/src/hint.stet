@@ -1,11 +1,9 @@
 // Which hint a player gets. Nothing here is told who is behind the curtain.
 import json { Json }
-import ./belt { belt_length }
+import ./belt { Belt }
 import ./guess { Guess }
-import ./habits { Dish, Habit }
+import ./habits { Habit }
 import ./suggestion { are_all_alike, rules_one_out, suggest_belt }
-
-pub type Belt = List<Dish> where 1 <= it.size <= belt_length
 
 // Seats are counted from zero. Only a puzzle that has several answers can come to `all_alike`.
 pub type Hint =

@@ -2,10 +2,11 @@
 import router
 import storage
 import widgets/toasts
+import ./belt { Belt }
 import ./booking { Booking, NightNumber, from_query }
 import ./game { Game, Verdict }
 import ./guess { Guess }
-import ./habits { Dish, Habit }
+import ./habits { Habit }
 import ./hint { Hint }
 import ./progress { Progress, Sheet }
 import ./saves { read_progress }
@@ -30,10 +31,10 @@ pub live is_playing = @game.outcome == :playing
 pub fn stars(night: NightNumber) -> Int { @saved.value.stars(:night(night)) }
 
 // A belt that has set off and isn't written down yet, and the game that it was sent in.
-pub data Departure { plates: List<Dish>, booking: Booking, game: Game }
+pub data Departure { plates: Belt, booking: Booking, game: Game }
 
 // These four give none if the move wasn't made.
-pub fn depart(plates: [Dish]) -> Departure? {
+pub fn depart(take plates: Belt) -> Departure? {
   if not open_sheet() { return none }
   Departure { plates, booking: @booking, game: @game }
 }

@@ -1,7 +1,7 @@
 import json
 import test_tabs { css, open_tab }
 import ./booking { Booking }
-import ./game { Note }
+import ./game { Note, Round }
 import ./helpers { plates_of }
 import ./hint { Hint }
 import ./progress { Sheet }
@@ -126,6 +126,13 @@ test "a saved belt that the diners couldn't have left isn't believed" with test_
   edit_save(tab, `["egg",null]`, `[null,null]`)
   tab.reload()
   expect score(tab) == "0 belts"
+}
+
+test "a saved belt is read only if it has one to eight plates" {
+  size = each(0, 1, 8, 9)
+  row = json.encode(List.filled(size, "shrimp"))
+  round = `{"plates":` + row + `,"returned":` + row + `}`
+  expect (json.try_decode<Round>(round) is not none) == (size is 1 | 8)
 }
 
 test "a night keeps its stars when another night's save can't be read" with test_tabs {
