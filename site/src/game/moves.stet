@@ -96,7 +96,7 @@ pub fn Game.ask(edit self, guess: Guess) -> Hint {
     @notes == old @notes + [Note { hint: result, belts_before: @rounds.size }]
   }
 
-  @check_diners_are_left()
+  @guard_against_edited_save()
   hint = hint_for(@puzzle.hand, @rounds, guess)
   if not hint.is_free() and not @notes.any(note => note.hint == hint) {
     @notes.push(Note { hint, belts_before: @rounds.size })
