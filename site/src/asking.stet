@@ -5,7 +5,7 @@ import ./conveyor
 import ./game { Game }
 import ./habits { Habit }
 import ./hint { Hint }
-import ./notebook { HintText }
+import ./hint_text { HintText }
 import ./play
 
 // A hint, the game once it had been given, and the seats that it was given for.

@@ -5,7 +5,7 @@ import ./belt { belt_length, serve }
 import ./game { Round, wrong_seating_cost }
 import ./habits { Dish, Habit }
 import ./keys
-import ./notebook { Meals, Strip }
+import ./strips { SentStrip, WhoStrip }
 import ./words
 
 pub view Help(on.close) {
@@ -74,11 +74,7 @@ view Example(seating: [Habit]) {
 
   <div class="example">
     <strong>{words.describe_seating(seating)}</strong>
-    <Strip title="Sent" kind="sent" row={plates.map(dish => some(dish))}/>
-    <Meals
-      title="Who"
-      round={Round { plates, returned: serve(seating, plates) }}
-      seats={seating.map(habit => some(habit))}
-    />
+    <SentStrip plates={plates}/>
+    <WhoStrip round={Round { plates, returned: serve(seating, plates) }} seating={seating}/>
   </div>
 }

@@ -1,14 +1,13 @@
 // The record of every belt, beside what the player's own seating would have done with it, and of
 // every paid hint.
 import icons { Icon }
-import ./comparison { compare, meal_at }
+import ./comparison { compare }
 import ./conveyor
-import ./faces { FaceIcon }
 import ./game { Round, wrong_seating_cost }
 import ./habits { Dish, Habit }
-import ./hint { Hint }
+import ./hint_text { HintText }
 import ./play
-import ./sushi { PlateIcon }
+import ./strips { Meals, SentStrip, Strip, WhoStrip }
 import ./words
 
 pub view Notebook() {
@@ -63,36 +62,13 @@ view Notes(belts_before: Size) {
   }
 }
 
-pub view HintText(hint: Hint, is_in_notebook: Bool) {
-  <p><Icon name={icons.lightbulb}/>{words.describe_hint(hint)}</p>
-  if hint is :try_belt(plates) {
-    row = plates.map(dish => some(dish))
-    if play.is_playing {
-      // The notebook may have several of these buttons.
-      <button
-        class="ghost small"
-        aria-label={if is_in_notebook { "Load it: {words.describe_row(row)}" }}
-        on.click={conveyor.load_again(plates)}
-      >
-        <Icon name={icons.rotate_ccw}/>"Load it"
-      </button>
-    }
-    <Strip title="Try" kind="suggested" row={row}/>
-  }
-}
-
 view Entry(index: Size, round: Round, suspects: Int) {
-  <li class="entry" id="belt-{index + 1}" class.current={conveyor.is_showing(index)}>
-    <header>
-      <h3>"Belt {index + 1}"</h3>
-      <EntryButton index={index} plates={round.plates}/>
-    </header>
-    if round.refutes is some(seating) {
-      <p class="refutes">
-        "Disproves {words.describe_seating(seating)}. Counts as {wrong_seating_cost} belts."
-      </p>
-    }
-    <Strip title="Sent" kind="sent" row={round.plates.map(dish => some(dish))}/>
+  <EntryFrame
+    index={index}
+    plates={round.plates}
+    refutes={round.refutes}
+    is_current={conveyor.is_showing(index)}
+  >
     if conveyor.is_on_its_way(index) {
       <OnItsWay/>
     } else {
@@ -100,27 +76,39 @@ view Entry(index: Size, round: Round, suspects: Int) {
       if play.is_playing {
         <Findings round={round} seats={play.guess.seats} suspects={suspects}/>
       } else {
-        <Meals
-          title="Who"
-          round={round}
-          seats={play.game.puzzle.seating.map(habit => some(habit))}
-        />
+        <WhoStrip round={round} seating={play.game.puzzle.seating}/>
       }
     }
-  </li>
+  </EntryFrame>
 }
 
 // This looks just like the entry that replaces it, so the page doesn't shift under a finger then.
 view PendingEntry(plates: [Dish]) {
-  index = play.game.rounds.size
+  <EntryFrame index={play.game.rounds.size} plates={plates} refutes={none} is_current={true}>
+    <OnItsWay/>
+  </EntryFrame>
+}
 
-  <li class="entry current" id="belt-{index + 1}">
+// All of an entry that's known as its belt sets off.
+view EntryFrame(
+  index: Size,
+  plates: [Dish],
+  refutes: List<Habit>?,
+  is_current: Bool,
+  children: view(),
+) {
+  <li class="entry" id="belt-{index + 1}" class.current={is_current}>
     <header>
       <h3>"Belt {index + 1}"</h3>
       <EntryButton index={index} plates={plates}/>
     </header>
-    <Strip title="Sent" kind="sent" row={plates.map(dish => some(dish))}/>
-    <OnItsWay/>
+    if refutes is some(seating) {
+      <p class="refutes">
+        "Disproves {words.describe_seating(seating)}. Counts as {wrong_seating_cost} belts."
+      </p>
+    }
+    <SentStrip plates={plates}/>
+    children()
   </li>
 }
 
@@ -148,15 +136,6 @@ view EntryButton(index: Size, plates: [Dish]) {
   }
 }
 
-pub view Strip(title: Str, kind: Literal, row: [Dish?]) {
-  <div class="strip" role="img" aria-label="{title}: {words.describe_row(row)}">
-    <span>{title}</span>
-    <div class={kind}>
-      for at, place in row key at { <PlateIcon place={place}/> }
-    </div>
-  </div>
-}
-
 view Findings(round: Round, seats: [Habit?], suspects: Int) {
   finding = compare(round, seats)
 
@@ -170,24 +149,4 @@ view Findings(round: Round, seats: [Habit?], suspects: Int) {
       :differs => <strong class="fit">"✗ Yours differs"</strong>
     }
   </footer>
-}
-
-// Who in these seats would eat each plate, with a mark wherever that isn't what happened.
-pub view Meals(title: Str, round: Round, seats: [Habit?]) {
-  <div class="strip">
-    <span>{title}</span>
-    <div class="meals">
-      for at, dish in round.plates key at {
-        meal = meal_at(round, seats, at)
-        label = words.describe_meal(dish, meal)
-        <span class.differs={meal.is_marked} role="img" aria-label={label} data-tip={label}>
-          match meal.fate {
-            :taken_by(habit) => <FaceIcon habit={habit}/>
-            :untaken => <PlateIcon place={dish}/>
-            :taken_later => <span class="later">"?"</span>
-          }
-        </span>
-      }
-    </div>
-  </div>
 }
