@@ -1,11 +1,10 @@
 // What takes the kitchen's place once the curtain is up.
-import icons { Icon }
 import widgets/dialog
 import ./booking { Booking, NightNumber }
 import ./conveyor
-import ./menu { seat_walk_ins }
 import ./play
 import ./puzzle { Party }
+import ./stars { Stars }
 
 action start_over() {
   skip if running
@@ -49,14 +48,6 @@ view WayOn() {
     <a class="button primary" href={Booking.night(next).address()}>"Next night"</a>
   } else {
     party = if play.booking is :walk_in(same, _) { same } else { Party.five }
-    <button class="primary" on.click={seat_walk_ins(party)}>"Seat another party"</button>
+    <button class="primary" on.click={play.seat_walk_ins(party)}>"Seat another party"</button>
   }
-}
-
-pub view Stars(count: Int) {
-  <span class="stars" role="img" aria-label="{count} of 3 stars">
-    for star in 0..3 {
-      <span class.earned={star < count}><Icon name={icons.star}/></span>
-    }
-  </span>
 }

@@ -1,17 +1,10 @@
 // Choosing a puzzle.
-import router
 import widgets/dialog
 import ./booking { Booking, NightNumber }
-import ./ending { Stars }
 import ./nights { nights }
 import ./play
 import ./puzzle { Party }
-
-const deal_numbers = 99_999
-
-pub fn seat_walk_ins(party: Party) {
-  router.push(Booking.walk_in(party, 1 + Random.below(deal_numbers)).address())
-}
+import ./stars { Stars }
 
 pub view Menu(on.close) {
   <dialog.Dialog class="sheet-of-paper" aria-label="Choose a puzzle" on.close={on.close()}>
@@ -28,7 +21,7 @@ pub view Menu(on.close) {
       for party in Party.all {
         <button
           on.click={
-            seat_walk_ins(party)
+            play.seat_walk_ins(party)
             on.close()
           }
         >

@@ -9,7 +9,10 @@ import ./guess { Guess }
 import ./habits { Habit }
 import ./hint { Hint }
 import ./progress { Progress, Sheet }
+import ./puzzle { Party }
 import ./saves { read_progress }
+
+const deal_numbers = 99_999
 
 live saved = storage.slot("diners-behind-the-curtain", Progress {}, from_text: read_progress)
 
@@ -29,6 +32,11 @@ pub live guess = @sheet.guess
 pub live is_playing = @game.outcome == :playing
 
 pub fn stars(night: NightNumber) -> Int { @saved.value.stars(:night(night)) }
+
+// Opens a party that's dealt at random.
+pub fn seat_walk_ins(party: Party) {
+  router.push(Booking.walk_in(party, 1 + Random.below(deal_numbers)).address())
+}
 
 // A belt that has set off and isn't written down yet, and the game that it was sent in.
 pub data Departure { plates: Belt, booking: Booking, game: Game }

@@ -1,0 +1,10 @@
+// A puzzle's stars, as the menu and the ending show them.
+import icons { Icon }
+
+pub view Stars(count: Int) {
+  <span class="stars" role="img" aria-label="{count} of 3 stars">
+    for star in 0..3 {
+      <span class.earned={star < count}><Icon name={icons.star}/></span>
+    }
+  </span>
+}
