@@ -2,7 +2,7 @@ import icons { Icon }
 import widgets/dialog
 import widgets/shortcuts
 import widgets/tooltips
-import ./belt { belt_length }
+import ./caption { Caption }
 import ./cards { Hand }
 import ./carrying { CarriedCard }
 import ./conveyor
@@ -16,7 +16,6 @@ import ./notices { Notices }
 import ./play
 import ./scrolling
 import ./stage { Stage }
-import ./words
 
 // Every save goes through one function.
 claim never uses Storage.set except [play.change_at]
@@ -29,9 +28,6 @@ claim before play.start_over(_) {
 claim before play.give_up(_) {
   dialog.confirm(title: "Give up and see the diners?") returned true
 }
-
-const ready_caption = "The plate on the left goes first. Click a plate to take it off."
-const moving_caption = "The belt is going round…"
 
 var shows_menu = false
 var shows_help = false
@@ -50,21 +46,21 @@ fn run(shortcut: Shortcut, is_held: Bool) {
 view Page() {
   <div
     class="page light"
+    // This keeps the page from getting too short for where it's scrolled to, and so jumping.
     style.min-height="calc({scrolling.held_at}px + 100dvh)"
     on.keydown={
       if @listener.press(event, keys.commands) is some(shortcut) {
         run(shortcut, is_held: event.repeat)
       }
     }
+    // Otherwise a finger that's carrying a card would scroll the page, and lose the card.
     on.touchmove={if carrying.is_carrying { event.prevent_default() }}
   >
     <Masthead/>
     <main>
       <section class="restaurant" id="restaurant" aria-label="The restaurant">
         <Stage/>
-        <p class="caption" role="status" data-ready={ready_caption} data-moving={moving_caption}>
-          <span><Caption/></span>
-        </p>
+        <Caption/>
         if play.is_playing { <Kitchen/> } else { <Ending/> }
       </section>
       <Hand/>
@@ -91,18 +87,4 @@ view Masthead() {
       <Icon name={icons.book_open}/><span class="wide-only">"How to play"</span>
     </button>
   </header>
-}
-
-view Caption() {
-  if not play.is_playing {
-    "Behind the curtain: {words.describe_seating(play.game.puzzle.seating)}."
-  } else if conveyor.is_moving {
-    {moving_caption}
-  } else if conveyor.round is some(round) {
-    "{words.describe_return(round.returned)} Pick a dish to start the next belt."
-  } else if conveyor.loaded.is_empty() {
-    "Load up to {belt_length} plates, send them behind the curtain, and see which come back."
-  } else {
-    {ready_caption}
-  }
 }

@@ -1,4 +1,7 @@
 .restaurant {
+  /* The width of "Call it back" and the least of "Send the belt". A phone's caption leaves room for it. */
+  --belt-button-width: 9.5rem;
+
   overflow: hidden;
   border-radius: 14px;
   background: var(--rice);
@@ -33,16 +36,16 @@
 .dish .plate-icon { flex: none; width: 44px }
 .dish:hover:enabled { background: #f0e0bd }
 .dish:active:enabled { translate: 0 1px }
-.send { min-width: 9.5rem; height: 48px }
+.send { min-width: var(--belt-button-width); height: 48px }
 
 /* This lies over the caption, so nothing moves for it, and a late or second press hits nothing. */
-.call-back { position: absolute; right: 12px; bottom: calc(100% + 4px); width: 9.5rem; height: 44px }
+.call-back { position: absolute; right: 12px; bottom: calc(100% + 4px); width: var(--belt-button-width); height: 44px }
 .call-back, .call-back:hover { background: var(--gold); color: var(--ink) }
 
 @media (max-width: 600px) {
   /* The caption keeps its height, so that the dishes don't move under a finger. */
   .caption { min-height: 3.3rem; font-size: 0.8rem }
-  .caption:has(+ .kitchen .call-back) > span, .caption::after { padding-right: calc(9.5rem + 2px) }
+  .caption:has(+ .kitchen .call-back) > span, .caption::after { padding-right: calc(var(--belt-button-width) + 2px) }
   .dish { flex-direction: column; gap: 0; font-size: 0.75rem }
   .send { flex: 1 }
 }
