@@ -1,7 +1,21 @@
-import test_tabs { css, open_tab }
-import ./screen { drawn, send, set_off }
+import test_tabs { css, open_tab, wait }
+import ./screen { drawn, ending_of, send, set_off }
 
 with test_tabs
+
+test "README.md's example solves night 2" {
+  tab = open_tab("/")
+  tab.click("Puzzles")
+  tab.click(css(".nights a", showing: "Who Sat First?"))
+  expect tab.is_visible("6 ways")
+  set_off(tab, "SCCC")
+  wait(4s)
+  expect drawn(tab, ".belt") == ".CC." and tab.is_visible("Only 1 seating is left")
+  for card in ["Cat", "Owl"] { tab.click(card) }
+  expect tab.is_visible("✓ Yours matches")
+  tab.click("Lift the curtain")
+  expect ending_of(tab) == ("Solved in 1 belt! Par is 2.", 3)
+}
 
 test "a belt can be loaded and sent from the keyboard" {
   tab = open_tab("/")

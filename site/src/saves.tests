@@ -57,6 +57,12 @@ test "whatever is wrong with one puzzle's save, the others are read as they were
   }
 }
 
+test "a save that's cut short loses every puzzle" with test_tabs {
+  save = save_of_started([solved(:night(1)), solved(:night(2))])
+  (size, stars) = each((save.size, 3), (save.size - 10, 0))
+  expect stars_in_menu(open_save(save.first_bytes(size), "/"))[..2] == [stars, stars]
+}
+
 test "the next moves keep what could be read, and set the rest aside" with test_tabs {
   tab = open_save(
     save_of_started([solved(:night(1)).replace("bear", "walrus"), solved(:night(2))]),
