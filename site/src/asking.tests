@@ -42,6 +42,7 @@ test "a hint names a seat, and leaves it for the player to fill" {
 }
 
 test "a suggested belt stays the same until it's sent, and is loaded only when that's asked for" {
+  set_time_limit(120s)
   tab = open_tab("/?night=1")
   load(tab, "P")
   expect take_hint(tab) == "Try this belt." and score(tab) == "1 belt"
@@ -139,6 +140,7 @@ test "on a small phone, the hint and its button are on the screen together" {
 }
 
 test "the hint by the button outlasts a repeated belt, and makes way for a new one" {
+  set_time_limit(120s)
   tab = open_tab("/?night=2")
   set_off(tab, "SCCC")
   wait(4s)

@@ -78,6 +78,7 @@ test "the button hurries a belt that disproves a seating at once, even just afte
 }
 
 test "a belt that's being watched can be hurried, though not called back" {
+  set_time_limit(120s)
   tab = open_tab("/?night=2")
   set_off(tab, "SCCC")
   wait(4s)

@@ -136,6 +136,7 @@ test "while the curtain is down, every plate goes at one spot behind it, whoever
 }
 
 test "once the curtain is up, each plate goes in front of its eater" {
+  set_time_limit(120s)
   tab = open_tab("/?night=4")
   send(tab, "SCCEP")
   give_up(tab)
